@@ -1,0 +1,13 @@
+// The notes that a lullaby is made of.
+
+// The scale is pentatonic, so that no tune can sound sour.
+pub table Note | hertz: F64 {
+  do           | 261.63
+  re           | 293.66
+  mi           | 329.63
+  sol          | 392.00
+  la           | 440.00
+}
+
+// One note following another. A step is the thing that a youngster learns.
+pub data Step { from: Note, to: Note }
