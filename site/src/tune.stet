@@ -11,3 +11,8 @@ pub table Note | hertz: F64 {
 
 // One note following another. A step is the thing that a youngster learns.
 pub data Step { from: Note, to: Note }
+
+// A note as it reaches the listeners. It has no `from` if it opens a phrase.
+pub data Turn { from: Note?, note: Note, is_rushed: Bool = false }
+
+pub fn Turn.step(self) -> Step? { Step { from: try @from, to: @note } }
