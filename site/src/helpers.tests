@@ -5,15 +5,17 @@ import ./tune { Note, Step }
 
 pub const lullaby: List<Note> = [:mi, :sol, :mi, :re, :do]
 
-pub fn first_night() -> Night { Night(1, [Memory(); 6]) }
+pub const blank_memories = [Memory(); 6]
+
+pub fn first_night() -> Night { Night(1, blank_memories) }
 
 pub fn pass_time(edit night: Night, ticks: Int) {
-  for _ in 0..ticks { night.tick() }
+  for _ in 0..ticks { _ = night.tick() }
 }
 
 pub fn play_slowly(edit night: Night, notes: [Note]) {
   for note in notes {
-    night.play(note)
+    _ = night.play(note)
     pass_time(edit night, 9)
   }
 }
@@ -37,4 +39,22 @@ pub fn play_to_the_end(edit night: Night, tune: [Note]) {
       at += 1
     }
   }
+}
+
+pub fn night_after(night: Night) -> Night {
+  var memories = blank_memories
+  for place, youngster in night.litter { memories[place] = youngster.memory }
+  Night(night.number + 1, memories)
+}
+
+// Dusk on a later night, when every night before it has been won with this tune.
+pub fn dusk_of(number: Int, tune: [Note] = lullaby) -> Night {
+  var night = first_night()
+  while night.number < number {
+    play_to_the_end(edit night, tune)
+    expect night.is_won()
+    night = night_after(night)
+  }
+
+  night
 }

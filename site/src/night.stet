@@ -1,8 +1,9 @@
 // One night in the burrow, from the first note until all six are asleep.
 import ./cast { Points, Who, ticks_a_second }
 import ./memory { Memory }
+import ./singing
 import ./tune { Note, Step, Turn }
-import ./youngster { Youngster }
+import ./youngster { Youngster, beat }
 
 // A note that's played sooner than this after the one before is rushed.
 const shortest_gap = 4
@@ -10,7 +11,22 @@ const shortest_gap = 4
 // A silence of this length ends the phrase.
 const phrase_gap = 4 * ticks_a_second
 
+// The litter waits this long for the player's next note before it carries on alone.
+const polite_wait = 2 * ticks_a_second
+
 pub type NightNumber = Int where it >= 1
+
+// A note that sounds in the burrow, and everyone who hums it.
+pub data Sound { turn: Turn, is_played: Bool, voices: List<Who> }
+
+// How many notes in a row the litter can hum without help, which is none once there's no limit.
+pub table breath(number: NightNumber) -> Int? {
+  1    => 0
+  2    => 4
+  3    => 8
+  4    => 16
+  else => none
+}
 
 pub type Night {
   pub readonly number: NightNumber,
@@ -19,7 +35,10 @@ pub type Night {
   pub readonly last_note: Note? = none,
   pub readonly ticks: Size = 0,
   pub readonly notes_played: Size = 0,
-  // The ticks since the player's latest note.
+  // The notes that the litter has hummed by itself, in all and since the player's latest.
+  pub readonly notes_carried: Size = 0,
+  pub readonly solo: Size = 0,
+  // The ticks since the latest note, whoever made it.
   pub readonly rest: Size = 0,
 }
   // Each of the six is here once, in its own place.
@@ -48,25 +67,96 @@ pub fn Night.is_won(self) -> Bool {
   @litter.all(youngster => youngster.is_asleep())
 }
 
-// Once the night is won, nothing can wake them.
-pub fn Night.play(edit self, note: Note) {
-  claim if old @is_won() { identical(self, old self) }
-
-  if @is_won() { return }
-  turn = Turn { from: @last_note, note, is_rushed: @notes_played > 0 and @rest < shortest_gap }
-  for edit youngster in @litter { youngster.hear(turn) }
-  @last_note = note
-  @notes_played += 1
-  @rest = 0
+// A sound is fair if it follows the latest note, and if each voice in it is awake and had already
+// heard that step.
+spec fn is_fair(sound: Sound, before: Night, after: Night) -> Bool {
+  sound.turn.from == before.last_note
+    and after.last_note == sound.turn.note
+    and every who in sound.voices {
+      after.youngster(who).is_awake()
+        and if sound.turn.step() is some(step) { before.youngster(who).memory.has_heard(step) }
+    }
 }
 
-pub fn Night.tick(edit self) {
-  claim if old @is_won() { identical(self, old self) }
+// Whatever is new to a youngster is the step that has just sounded, and it was awake to hear it.
+spec fn learned_fairly(sound: Sound?, before: Night, after: Night) -> Bool {
+  every who: Who {
+    every step: Step {
+      if after.youngster(who).memory.has_heard(step)
+          and not before.youngster(who).memory.has_heard(step) {
+        sound is some(heard)
+          and heard.turn.step() == step
+          and before.youngster(who).is_awake()
+          and before.youngster(who).caught_last_note
+      }
+    }
+  }
+}
 
-  if @is_won() { return }
+// Once the night is won, the keys make no sound, and nothing can wake the litter.
+pub fn Night.play(edit self, note: Note) -> Sound? {
+  claim (result is none) == old @is_won()
+  claim if old @is_won() { identical(self, old self) }
+  claim if result is some(sound) { sound.turn.note == note and is_fair(sound, old self, self) }
+  claim learned_fairly(result, old self, self)
+
+  if @is_won() { return none }
+
+  // Cutting in on the litter's singing isn't rushing.
+  is_rushed = @notes_played > 0 and @solo == 0 and @rest < shortest_gap
+  @notes_played += 1
+  @solo = 0
+  @sound(Turn { from: @last_note, note, is_rushed })
+}
+
+// Returns the note that the litter begins to hum by itself at this tick, if it does.
+pub fn Night.tick(edit self) -> Sound? {
+  claim if old @is_won() { result is none and identical(self, old self) }
+  claim if result is some(sound) {
+    not sound.voices.is_empty() and is_fair(sound, old self, self)
+  }
+
+  claim learned_fairly(result, old self, self)
+
+  if @is_won() { return none }
   @ticks += 1
   @rest += 1
   is_silent = @rest >= phrase_gap
-  if is_silent { @last_note = none }
   for edit youngster in @litter { youngster.tick(is_silent) }
+
+  // The end of a phrase takes a tick of its own, and the next phrase can open at the one after.
+  if is_silent and @last_note is not none {
+    @last_note = none
+    return none
+  }
+
+  @carry_on()
+}
+
+pub fn Night.is_out_of_breath(self) -> Bool { breath(@number) is some(most) and @solo >= most }
+
+fn Night.carry_on(edit self) -> Sound? {
+  claim if result is some(sound) { not sound.voices.is_empty() and is_fair(sound, old self, self) }
+  claim learned_fairly(result, old self, self)
+
+  if @is_out_of_breath() or @rest < (if @solo > 0 { beat } else { polite_wait }) { return none }
+  lead = try singing.choose_lead(@litter, @last_note, @number)
+  @notes_carried += 1
+  @solo += 1
+  @sound(lead.turn, lead: lead.who)
+}
+
+// Everyone hears the note. It's the player's unless a youngster leads it.
+fn Night.sound(edit self, turn: Turn, lead: Who? = none) -> Sound {
+  proved require if lead is some(who) { @youngster(who).can_hum(turn) }
+
+  voices = Who.all.filter(who => who == lead or singing.joins_in(@youngster(who), turn, @number))
+  for edit youngster in @litter {
+    if voices.has(youngster.who) { youngster.start_humming(turn) }
+    youngster.hear(turn)
+  }
+
+  @last_note = turn.note
+  @rest = 0
+  Sound { turn, is_played: lead is none, voices }
 }

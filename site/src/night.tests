@@ -23,7 +23,7 @@ test "without a surprise, the curious two never sleep, though the others all hav
 test "hammering the keys puts nobody to sleep" {
   var night = first_night()
   for at in 0..500 {
-    night.play(lullaby[at % 5])
+    _ = night.play(lullaby[at % 5])
     pass_time(edit night, 3)
     expect night.sleepers() == 0
   }
@@ -32,9 +32,9 @@ test "hammering the keys puts nobody to sleep" {
 test "a long silence ends the phrase, so the notes on either side make no step" {
   (gap, is_learned) = each((39, true), (40, false))
   var night = first_night()
-  night.play(:do)
+  _ = night.play(:do)
   pass_time(edit night, gap)
-  night.play(:la)
+  _ = night.play(:la)
   expect night.youngster(:pip).memory.has_heard(Step { from: :do, to: :la }) == is_learned
 }
 

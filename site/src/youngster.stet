@@ -1,9 +1,12 @@
-// One youngster: how it takes a note, and how it falls asleep and wakes.
+// One youngster: how it takes a note, when it may hum, and how it falls asleep and wakes.
 import ./cast { Points, Who, full_drowsiness, ticks_a_second }
 import ./memory { Memory }
 import ./tune { Step, Turn }
 
 pub const drowsy_from = 400
+
+// A hummed note lasts this many ticks, which is also the pace at which the litter sings.
+pub const beat = 9
 
 const delight = 90
 const fidgeting_cost = 12
@@ -12,6 +15,8 @@ const drowsiness_after_nap = 750
 const drowsiness_after_start = 550
 
 pub type Reaction = listening | soothed | bored | intrigued | delighted | startled | hurried
+
+pub data Hum { turn: Turn, ticks_left: Size }
 
 pub type Youngster {
   pub readonly who: Who,
@@ -24,8 +29,12 @@ pub type Youngster {
   // Whether it was awake for the latest note, without which the next one makes no step for it.
   pub readonly caught_last_note: Bool = false,
   pub readonly reaction: Reaction? = none,
+  pub readonly hum: Hum? = none,
 }
-  claim if @is_asleep() { not @caught_last_note }
+  // A sleeper is silent, and isn't following the tune.
+  claim if @is_asleep() { @hum is none and not @caught_last_note }
+  // It never hums a step that it hasn't heard.
+  claim if @hum is some(hum) and hum.turn.step() is some(step) { @memory.has_heard(step) }
 
 pub fn Youngster.new(who: Who, memory: Memory, drowsiness: Points) -> Youngster {
   Youngster { who, memory, drowsiness }
@@ -119,11 +128,35 @@ fn Youngster.wake(edit self, drowsiness: Points, reaction: Reaction?) {
   @reaction = reaction
 }
 
+// One that's about to nod off starts no new note, so that it can finish the one that it's on.
+pub fn Youngster.can_hum(self, turn: Turn) -> Bool {
+  if turn.step() is some(step) and not @memory.has_heard(step) { return false }
+  @is_drowsy() and @drowsiness < full_drowsiness
+}
+
+// It joins in with someone else's note only if it saw that note coming, and is glad of it.
+pub fn Youngster.would_join_in(self, turn: Turn) -> Bool {
+  @can_hum(turn) and @reaction_to(turn) == :soothed
+}
+
+pub fn Youngster.start_humming(edit self, turn: Turn) {
+  proved require @can_hum(turn)
+
+  @hum = Hum { turn, ticks_left: beat }
+}
+
 // In a silent burrow, drowsiness slowly wears off.
 pub fn Youngster.tick(edit self, is_silent: Bool) {
   claim @memory == old @memory
+  claim if @caught_last_note { old @caught_last_note and old @is_awake() }
   claim if old @is_awake() and @is_asleep() { old @drowsiness == full_drowsiness }
 
+  if @hum is some(hum) and hum.ticks_left > 1 {
+    @hum = Hum { ..hum, ticks_left: hum.ticks_left - 1 }
+    return
+  }
+
+  @hum = none
   if @nap_left == 1 {
     @wake(drowsiness_after_nap, none)
   } else if @is_asleep() {
@@ -137,6 +170,8 @@ pub fn Youngster.tick(edit self, is_silent: Bool) {
 }
 
 fn Youngster.nod_off(edit self) {
+  proved require @hum is none
+
   @nap_left = (@who.deep_sleep + @who.light_sleep) * ticks_a_second
   @boredom = 0
   @caught_last_note = false

@@ -1,0 +1,57 @@
+// Who hums, and what the litter hums next when it's left to itself.
+import ./cast { Who }
+import ./tune { Note, Step, Turn }
+import ./youngster { Youngster }
+
+pub data Lead { who: Who, turn: Turn }
+
+pub fn joins_in(youngster: Youngster, turn: Turn, night_number: Int) -> Bool {
+  night_number >= youngster.who.finds_voice and youngster.would_join_in(turn)
+}
+
+fn can_lead(youngster: Youngster, turn: Turn, night_number: Int) -> Bool {
+  // A phrase only opens on a note that the singer knows a way on from.
+  knows_a_way_on = turn.from is not none or best_way_on(youngster, turn.note) > 0
+  night_number >= youngster.who.finds_voice and youngster.can_hum(turn) and knows_a_way_on
+}
+
+fn best_way_on(youngster: Youngster, from: Note) -> Int {
+  Note.all.map(to => youngster.memory.strength(Step { from, to })).max() else 0
+}
+
+pub fn choose_lead(litter: [Youngster], from: Note?, night_number: Int) -> Lead? {
+  claim if result is some(lead) {
+    lead.turn.from == from
+      and any singer in litter { singer.who == lead.who and singer.can_hum(lead.turn) }
+  }
+
+  var best: Lead? = none, best_appeal = (0, 0, 0)
+  for singer in litter {
+    for note in Note.all {
+      turn = Turn { from, note }
+      if not can_lead(singer, turn, night_number) { continue }
+      turn_appeal = appeal(singer, turn, litter)
+      if best is none or turn_appeal > best_appeal {
+        best = Lead { who: singer.who, turn }
+        best_appeal = turn_appeal
+      }
+    }
+  }
+
+  best
+}
+
+// A surprise for a fidgeting youngster comes first, then the tune as the drowsiest singer knows it,
+// and failing those, any step that's half remembered.
+fn appeal(singer: Youngster, turn: Turn, litter: [Youngster]) -> (Int, Int, Int) {
+  step = turn.step() else return (0, singer.drowsiness, best_way_on(singer, turn.note))
+  if litter.first_where(other => other.reaction_to(turn) == :delighted) is some(fidgeter) {
+    return (2, -fidgeter.memory.strength(step), singer.drowsiness)
+  }
+
+  // Where the tune forks, the weaker branch is the one that wasn't taken last time. Choosing it
+  // gives back the whole tune, where choosing the stronger would wear a rut round one loop of it.
+  strength = singer.memory.strength(step)
+  if singer.memory.expects(step) { return (1, singer.drowsiness, -strength) }
+  (0, strength, singer.drowsiness)
+}

@@ -1,0 +1,132 @@
+import random
+import ./helpers {
+  dusk_of, first_night, lullaby, night_after, pass_time, play_slowly, play_to_the_end,
+}
+import ./night { Night, Sound }
+
+// What the litter hums in the next few minutes, with no help.
+fn listen(edit night: Night, ticks: Int = 1800) -> List<Sound> {
+  var sounds = List<Sound>()
+  for _ in 0..ticks {
+    if night.tick() is some(sound) { sounds.push(sound) }
+  }
+
+  sounds
+}
+
+test "more of them hum along each night" {
+  (number, singers) = each(
+    (1, ""),
+    (2, "clover wren"),
+    (3, "moss pip clover wren"),
+    (4, "moss pip clover thimble bramble wren"),
+  )
+  var night = dusk_of(number), heard = Set<Who>()
+
+  // The surprise has to vary, or Pip comes to expect it and never gets drowsy enough to hum.
+  for round in 0..12 {
+    for note in lullaby + [[Note.la, :sol, :re][round % 3]] {
+      sound = night.play(note) else continue
+      for who in sound.voices { heard.add(who) }
+      pass_time(edit night, 9)
+    }
+  }
+
+  expect Who.all.filter(who => heard.has(who)).map(who => who.name).join(" ") == singers
+}
+
+test "they carry the tune further each night before their breath runs out" {
+  (number, notes) = each((1, 0), (2, 4), (3, 8), (4, 16))
+  var night = dusk_of(number)
+  play_slowly(edit night, lullaby + lullaby + lullaby)
+  expect listen(edit night).size == notes
+}
+
+test "they give back the tune that they were taught, forks and all" {
+  var night = Night(5, helpers.blank_memories)
+  play_slowly(edit night, lullaby + lullaby + lullaby)
+
+  // Clover sings alone here, since the curious would ask for surprises.
+  var singers = [copy night.youngster(:clover)], last = Note.do, song = List<Note>()
+  for _ in 0..5 {
+    lead = choose_lead(singers, last, 5) else panic("Clover has stopped")
+    singers[0].hear(lead.turn)
+    last = lead.turn.note
+    song.push(last)
+  }
+
+  expect song == lullaby
+}
+
+test "on the fifth night they sing themselves to sleep" {
+  tune: List<Note> = each(
+    [:mi, :sol, :mi, :re, :do],
+    [:la, :sol, :mi, :re, :do],
+    [:do, :do, :sol, :sol, :la, :la, :sol],
+    [:sol, :mi],
+    [:do],
+  )
+  var night = dusk_of(5, tune)
+  sounds = listen(edit night)
+  expect night.is_won() and night.notes_played == 0 and night.notes_carried == sounds.size
+}
+
+test "a litter that has heard nothing hums nothing, however drowsy" {
+  var night = Night(9, helpers.blank_memories)
+  expect night.youngster(:moss).is_drowsy()
+  expect listen(edit night).is_empty()
+}
+
+test "cutting in on their singing isn't rushing" {
+  var night = dusk_of(5)
+  _ = night.play(:mi)
+  expect listen(edit night, ticks: 20).size == 1
+  expect night.play(:do) is some(sound) and not sound.turn.is_rushed
+}
+
+// The witness knows nothing of memories. It only watches who's awake as each note sounds.
+type Witness {
+  heard: Set<(Who, Note, Note)> = Set(),
+  last: Note? = none,
+  awake_since_last: List<Who> = [],
+}
+
+fn Witness.watch(edit self, sound: Sound?, before: Night, after: Night) {
+  awake = Who.all.filter(who => after.youngster(who).is_awake())
+  @awake_since_last.retain(who => awake.has(who))
+  if after.last_note is none { @last = none }
+  made = sound else return
+  note = made.turn.note
+  expect made.voices.all(who => awake.has(who))
+  if @last is some(last) {
+    expect made.voices.all(who => @heard.has((who, last, note)))
+    for who in @awake_since_last { @heard.add((who, last, note)) }
+  }
+
+  // Someone whom the player's note wakes was asleep for it.
+  @awake_since_last = awake.filter(who => not made.is_played or before.youngster(who).is_awake())
+  @last = note
+}
+
+test "over many nights, nobody hums asleep, or hums a step that it slept through" (seed: u16) {
+  set_time_limit(120s)
+  var rng = random.new(seed), night = Night(5, helpers.blank_memories), witness = Witness {}
+  var notes_hummed = 0
+  for at in 0..150 {
+    note = if rng.below(6) == 0 { Note.all[rng.below(5)] } else { lullaby[at % 5] }
+    gap = [9, 9, 9, 9, 9, 9, 2, 60][rng.below(8)]
+    for tick in 0..=gap {
+      before = copy night
+      sound = if tick == 0 { night.play(note) } else { night.tick() }
+      witness.watch(sound, before, night)
+      notes_hummed += sound?.voices.size else 0
+    }
+
+    if night.is_won() {
+      night = night_after(night)
+      witness = Witness { heard: witness.heard }
+    }
+  }
+
+  expect notes_hummed > 0
+}
