@@ -28,3 +28,5 @@ pub table Who | quickness: Quickness | comfort: Points | fright: Points | patien
 }
 
 pub fn Who.is_curious(self) -> Bool { @patience is not none }
+
+pub fn Who.nap_ticks(self) -> Size { (@deep_sleep + @light_sleep) * ticks_a_second }

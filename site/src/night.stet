@@ -136,7 +136,10 @@ pub fn Night.tick(edit self) -> Sound? {
 pub fn Night.is_out_of_breath(self) -> Bool { breath(@number) is some(most) and @solo >= most }
 
 fn Night.carry_on(edit self) -> Sound? {
-  claim if result is some(sound) { not sound.voices.is_empty() and is_fair(sound, old self, self) }
+  claim if result is some(sound) {
+    not sound.voices.is_empty() and is_fair(sound, old self, self)
+  }
+
   claim learned_fairly(result, old self, self)
 
   if @is_out_of_breath() or @rest < (if @solo > 0 { beat } else { polite_wait }) { return none }

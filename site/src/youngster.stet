@@ -172,7 +172,7 @@ pub fn Youngster.tick(edit self, is_silent: Bool) {
 fn Youngster.nod_off(edit self) {
   proved require @hum is none
 
-  @nap_left = (@who.deep_sleep + @who.light_sleep) * ticks_a_second
+  @nap_left = @who.nap_ticks()
   @boredom = 0
   @caught_last_note = false
   @reaction = none

@@ -1,0 +1,47 @@
+// The five keys, for a pointer or a keyboard.
+import ./game
+import ./tune { Note }
+
+table letter(note: Note) -> Str {
+  :do  => "A"
+  :re  => "S"
+  :mi  => "D"
+  :sol => "F"
+  :la  => "G"
+}
+
+// Keys go by their place on the keyboard, as on any instrument.
+pub fn press(event: KeyEvent) {
+  if event.repeat or event.ctrl or event.meta or event.alt { return }
+  note = Note.all.first_where(
+    it => event.code == "Key{letter(it)}" or event.code == "Digit{Int(it) + 1}"
+  ) else return
+  event.prevent_default()
+  game.play(note)
+}
+
+pub view Keys() {
+  <div class="keys" role="group" aria-label="Keys">
+    for note in Note.all { <Key note={note}/> }
+  </div>
+}
+
+view Key(note: Note) {
+  // A pointer plays as it goes down. A click with no pointer is Enter, Space or a screen reader.
+  <button
+    class="plain key note-{note.name}"
+    aria-label={note.name}
+    aria-keyshortcuts={letter(note)}
+    disabled={game.tonight.is_won()}
+    style.--pitch={Int(note)}
+    on.pointerdown={if event.button == 0 { game.play(note) }}
+    on.click={if event.click_count == 0 { game.play(note) }}
+    on.keydown.enter={if event.repeat { event.prevent_default() }}
+  >
+    if game.tonight.last_note == note {
+      <span class="ring" key={game.tonight.notes_played + game.tonight.notes_carried}></span>
+    }
+    <span class="syllable">{note.name}</span>
+    <kbd>{letter(note)}</kbd>
+  </button>
+}
