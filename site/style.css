@@ -25,7 +25,7 @@ body { background: var(--earth); color: var(--cream) }
 .who-pip { --fur: #e39a52; --belly: #fde6c4; --quilt: #d9603f }
 .who-clover { --fur: #ecd3ae; --belly: #fff6e6; --quilt: #d97fa0 }
 .who-thimble { --fur: #b9b4c4; --belly: #f1edf4; --quilt: #5f92c9 }
-.who-bramble { --fur: #9a6a4c; --belly: #e6c6a2; --quilt: #9468c0 }
+.who-bramble { --fur: #b07a62; --belly: #efd2b4; --quilt: #9468c0 }
 .who-wren { --fur: #c99468; --belly: #f7e2c6; --quilt: #dfb23f }
 
 @media (prefers-reduced-motion: reduce) {

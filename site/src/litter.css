@@ -10,8 +10,8 @@
 
 .bed { position: relative; display: grid; justify-items: center; gap: 0.3rem; margin: 0; text-align: center }
 .nest { position: relative; width: 100% }
-h2 { margin: 0; font-size: 1.2rem; line-height: 1.15; color: var(--cream) }
-h2 small { display: block; font-size: 0.85rem; font-style: italic; font-weight: 400; color: var(--dim) }
+h2 { margin: 0; font: 700 1.3rem/1.15 var(--font-heading); color: var(--cream) }
+h2 small { display: block; font-size: 0.95rem; font-style: italic; font-weight: 400; color: var(--dim) }
 .mood { margin: 0; font-size: 0.8rem; line-height: 1.2; color: var(--dim) }
 
 .meter { width: 62%; height: 6px; border-radius: 3px; background: #0006; overflow: hidden }
@@ -44,8 +44,8 @@ h2 small { display: block; font-size: 0.85rem; font-style: italic; font-weight: 
 
 @keyframes rise {
   0% { opacity: 0; transform: translateY(10px) scale(0.7) }
-  12%, 65% { opacity: 1 }
-  100% { opacity: 0; transform: translateY(-14px) }
+  15% { opacity: 1 }
+  100% { opacity: 0.85; transform: translateY(-10px) }
 }
 
 @keyframes drift {

@@ -21,7 +21,6 @@
 .straw.dark { stroke: #684523 }
 
 .head, .ear, .quilt { transition: transform 0.9s ease }
-.lid { transition: height 0.6s ease }
 .head { transform-origin: 80px 110px; transform: translateY(calc(var(--doze) * 7px - 3px)) }
 .ear.left { transform-origin: 70px 78px; transform: rotate(calc(var(--doze) * -18deg)) }
 .ear.right { transform-origin: 90px 78px; transform: rotate(calc(var(--doze) * 18deg)) }

@@ -67,7 +67,11 @@ view Eye(x: Int, doze: F64, is_shut: Bool) {
         <circle fill="#fff" cx="2.5" cy="-3" r="2.7"/>
         <circle fill="#fff" cx="-2.5" cy="4" r="1.2"/>
       </g>
-      <rect class="fur lid" x="-9" y="-10" width="18" height={1.0 + doze * 13.0}/>
+      edge = doze * 12.0 - 13.0
+      <g transform="rotate({if x < 80 { -10 } else { 10 }})">
+        <path class="fur" d="M-9 -13H9V{edge}Q0 {edge + 6.0} -9 {edge}Z"/>
+        <path class="line" opacity={min(doze * 2.5, 1.0)} d="M8 {edge}Q0 {edge + 6.0} -8 {edge}"/>
+      </g>
     }
   </g>
 }
