@@ -8,3 +8,6 @@ h1 { margin: 0; font-size: clamp(1.25rem, min(3vw, 5dvh), 2.4rem); font-style: i
 main { display: grid; grid-template: 1fr auto / minmax(0, 1fr); gap: 0.5rem; padding-bottom: clamp(0.8rem, 2.5dvh, 2rem) }
 .burrow { position: relative; display: grid; grid-template-columns: minmax(0, 1fr); align-content: space-evenly; padding: 1.5rem clamp(0.6rem, 6vw, 9rem) }
 .keyboard { padding: 0 0.6rem }
+
+.tools { display: flex; gap: 0.15rem }
+.tools button { color: var(--cream) }

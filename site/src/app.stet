@@ -1,16 +1,24 @@
+import icons { Icon }
+import widgets/tooltips
 import ./game
 import ./keys { Keys }
 import ./litter { Litter }
 import ./scenery { Earth, Sky }
+import ./speaker { Speaker }
+import ./synth { Synth }
+
+with Speaker = Synth {}
 
 view Page() {
-  <div class="page dark" on.keydown={keys.press(event)}>
+  // A finger only counts as permission to make sound once it's lifted.
+  <div class="page dark" on.keydown={keys.press(event)} on.pointerup={Speaker.switch_on()}>
     <header>
       <Sky night_number={game.tonight.number}/>
       <hgroup>
         <h1>"Lullaby for a Litter"</h1>
         <p class="tally">"Night {game.tonight.number} · {game.tonight.sleepers()} of 6 asleep"</p>
       </hgroup>
+      <Tools/>
     </header>
     <main>
       <div class="burrow">
@@ -19,5 +27,20 @@ view Page() {
       </div>
       <div class="keyboard"><Keys/></div>
     </main>
+    <tooltips.Tooltips/>
+  </div>
+}
+
+view Tools() {
+  <div class="tools">
+    <button
+      class="ghost icon"
+      aria-label="Mute"
+      data-tip="Mute"
+      aria-pressed={game.is_muted}
+      on.click={game.toggle_sound()}
+    >
+      <Icon name={if game.is_muted { icons.volume_x } else { icons.volume_2 }}/>
+    </button>
   </div>
 }

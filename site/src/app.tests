@@ -1,6 +1,21 @@
 import test_tabs { BrowserTab, css, open_tab, wait }
+import ./cast { Who }
+import ./tune { Note }
 
-with test_tabs
+with test_tabs, Speaker = SilentSpeaker {}
+
+data SilentSpeaker {}
+
+SilentSpeaker is Speaker {
+  fn switch_on(self) {}
+  fn chime(self, _note: Note) {}
+  fn hum(self, _who: Who, _note: Note) {}
+  fn chirp(self) {}
+}
+
+fn chimes() -> Text {
+  Speaker.chime.calls.map(call => call.args.note.name).join(" ")
+}
 
 // Types each letter, at a lullaby's pace.
 fn play(tab: BrowserTab, letters: Str) {
@@ -43,8 +58,7 @@ test "a key plays once, whether it's clicked, tapped, typed or entered" {
     else => tab.press_in("mi", "enter")
   }
 
-  // A second note would have been rushed.
-  expect tab.texts(css(".murmur")) == List.filled(6, "?")
+  expect chimes() == "mi"
   expect tab.count(css(".note-mi .ring")) == 1 and tab.count(css(".ring")) == 1
 }
 
@@ -71,4 +85,20 @@ test "with no surprises, four fall asleep and the curious two fidget" {
   expect tab.texts(css(".mood"))
     == ["fast asleep", "fidgeting", "fast asleep", "fast asleep", "fidgeting", "fast asleep"]
   expect tab.texts(css(".tally")) == ["Night 1 · 4 of 6 asleep"]
+}
+
+test "each key chimes its own note" {
+  play(open_tab("/"), "asdfg54321")
+  expect chimes() == "do re mi sol la la sol mi re do"
+}
+
+test "muting silences the page but not the game, and lasts through a reload" {
+  tab = open_tab("/")
+  tab.click("Mute")
+  tab.reload()
+  play(tab, "a")
+  expect chimes() == "" and tab.count(css(".murmur")) == 6
+  tab.click("Mute")
+  play(tab, "s")
+  expect chimes() == "re"
 }

@@ -1,0 +1,157 @@
+// Makes the music box, the six voices and the crickets out of oscillators.
+import browser
+import random
+import ./cast { Who, ticks_a_second }
+import ./speaker { Speaker }
+import ./tune { Note }
+import ./youngster { beat }
+
+// A hum is a tick shorter than its beat, so it's over before its singer can fall asleep.
+const hum_seconds = F64(beat - 1) / F64(ticks_a_second)
+const echo_seconds = 1.4
+
+// `octave` multiplies the pitch. `warmth` is the strength of the overtones, `quiver` is the depth
+// of the vibrato in cents, and `lateness` keeps a chorus from sounding like a single organ pipe.
+data Voice { octave: F64, warmth: F64, quiver: F64, lateness: F64, volume: F64 }
+
+table voice(who: Who) -> Voice {
+  :moss    => Voice { octave: 1.0, warmth: 0.25, quiver: 6.0, lateness: 0.07, volume: 0.15 }
+  :pip     => Voice { octave: 2.0, warmth: 0.3, quiver: 12.0, lateness: 0.0, volume: 0.08 }
+  :clover  => Voice { octave: 1.0, warmth: 0.5, quiver: 20.0, lateness: 0.01, volume: 0.13 }
+  :thimble => Voice { octave: 2.0, warmth: 0.05, quiver: 28.0, lateness: 0.05, volume: 0.07 }
+  :bramble => Voice { octave: 0.5, warmth: 0.75, quiver: 9.0, lateness: 0.03, volume: 0.15 }
+  :wren    => Voice { octave: 2.0, warmth: 0.15, quiver: 16.0, lateness: 0.02, volume: 0.08 }
+}
+
+// Whatever is connected to `input` is heard as if in the burrow.
+data Room { context: AudioContext, input: GainNode }
+
+var room: Room? = none
+
+pub data Synth {}
+
+pub Synth is Speaker {
+  fn switch_on(self) {
+    if synth.room is none and window.supports("AudioContext") { synth.room = build_room() }
+    resume()
+  }
+
+  fn chime(self, note: Note) {
+    open = synth.room else return
+
+    // The last overtone is out of tune with the rest, as a metal tine's is.
+    for (ratio, volume, seconds) in [
+      (1.0, 0.2, 2.4), (2.0, 0.14, 1.8), (4.0, 0.025, 0.7), (10.8, 0.008, 0.15),
+    ] {
+      strike(open, note.hertz * ratio, volume, seconds)
+    }
+  }
+
+  fn hum(self, who: Who, note: Note) {
+    if synth.room is some(open) {
+      sing(open, voice(who), note, pan: (F64(Int(who)) - 2.5) * 0.28)
+    }
+  }
+
+  fn chirp(self) {
+    open = synth.room else return
+    for pulse in 0..4 { strike(open, 4100.0, 0.012, 0.09, delay: F64(pulse) * 0.07) }
+  }
+}
+
+// A request that the browser doesn't allow yet is never answered, so the next one replaces it.
+action resume() {
+  restart if running
+
+  open = @room else return
+  if open.context.state != :running {
+    _ = await open.context.resume() catch _ { return }
+  }
+}
+
+fn build_room() -> Room {
+  context = AudioContext()
+  input = GainNode(context)
+  limiter = DynamicsCompressorNode(context, threshold: -12, ratio: 6)
+  echo = ConvolverNode(context, buffer: fading_noise(context))
+  echo_volume = GainNode(context, gain: 0.45)
+  input.connect(limiter)
+  input.connect(echo)
+  echo.connect(echo_volume)
+  echo_volume.connect(limiter)
+  limiter.connect(context.destination)
+  Room { context, input }
+}
+
+// A room's echo of a single click is a hiss that dies away.
+fn fading_noise(context: AudioContext) -> AudioBuffer {
+  length = (context.sample_rate * echo_seconds).to_int_clamped(1, 1_000_000)
+  buffer = AudioBuffer(length: length, number_of_channels: 2, sample_rate: context.sample_rate)
+  var rng = random.new(1)
+  for channel in 0..2 {
+    samples = List.filled_by(length, at => {
+      left = 1.0 - F64(at) / F64(length)
+      F32((rng.float() * 2.0 - 1.0) * left * left * left)
+    })
+
+    buffer.copy_to_channel(Float32Array(samples), channel)
+  }
+
+  buffer
+}
+
+fn strike(open: Room, hertz: F64, volume: F64, seconds: F64, delay: F64 = 0.0) {
+  start = open.context.current_time + delay
+  tone = OscillatorNode(open.context, frequency: hertz)
+  envelope = GainNode(open.context, gain: 0)
+  envelope.gain.set_value_at_time(0, start)
+  envelope.gain.linear_ramp_to_value_at_time(volume, start + 0.006)
+  envelope.gain.exponential_ramp_to_value_at_time(0.0001, start + seconds)
+  tone.connect(envelope)
+  envelope.connect(open.input)
+  tone.start(start)
+  tone.stop(start + seconds)
+}
+
+fn sing(open: Room, singer: Voice, note: Note, pan: F64 = 0.0) {
+  start = open.context.current_time + singer.lateness
+  end = open.context.current_time + hum_seconds
+  tone = throat(open.context, singer, note, start, end)
+  envelope = GainNode(open.context, gain: 0)
+  envelope.gain.set_value_at_time(0, start)
+  envelope.gain.linear_ramp_to_value_at_time(singer.volume, start + 0.12)
+  envelope.gain.linear_ramp_to_value_at_time(singer.volume * 0.8, end - 0.2)
+  envelope.gain.linear_ramp_to_value_at_time(0, end)
+  place = StereoPannerNode(open.context, pan: pan)
+  tone.connect(envelope)
+  envelope.connect(place)
+  place.connect(open.input)
+}
+
+// A small singer slides up to the note, and begins to quiver once it's there.
+fn throat(
+  context: AudioContext,
+  singer: Voice,
+  note: Note,
+  start: F64,
+  end: F64,
+) -> OscillatorNode {
+  overtones = [0.0, 1.0, singer.warmth * 0.6, singer.warmth * 0.3, singer.warmth * 0.1]
+  wave = PeriodicWave(context, real: [0.0; 5], imag: overtones)
+  tone = OscillatorNode(context, frequency: note.hertz * singer.octave, periodic_wave: wave)
+  tone.detune.set_value_at_time(-70, start)
+  tone.detune.linear_ramp_to_value_at_time(0, start + 0.1)
+
+  vibrato = OscillatorNode(context, frequency: 4.5 + singer.quiver / 15.0)
+  depth = GainNode(context, gain: 0)
+  depth.gain.set_value_at_time(0, start)
+  depth.gain.linear_ramp_to_value_at_time(singer.quiver, start + 0.45)
+  vibrato.connect(depth)
+  depth.connect(tone.detune)
+  for oscillator in [tone, vibrato] {
+    oscillator.start(start)
+    oscillator.stop(end)
+  }
+
+  tone
+}
