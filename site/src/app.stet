@@ -1,5 +1,6 @@
 import icons { Icon }
 import widgets/tooltips
+import ./bedside { Bedside }
 import ./game
 import ./keys { Keys }
 import ./litter { Litter }
@@ -24,6 +25,7 @@ view Page() {
       <div class="burrow">
         <Earth sleepers={game.tonight.sleepers()}/>
         <Litter night={game.tonight}/>
+        <Bedside/>
       </div>
       <div class="keyboard"><Keys/></div>
     </main>

@@ -1,35 +1,7 @@
-import test_tabs { BrowserTab, css, open_tab, wait }
-import ./cast { Who }
-import ./tune { Note }
+import test_tabs { css, open_tab, wait }
+import ./driving { SilentSpeaker, chimes, meters, type_tune }
 
 with test_tabs, Speaker = SilentSpeaker {}
-
-data SilentSpeaker {}
-
-SilentSpeaker is Speaker {
-  fn switch_on(self) {}
-  fn chime(self, _note: Note) {}
-  fn hum(self, _who: Who, _note: Note) {}
-  fn chirp(self) {}
-}
-
-fn chimes() -> Text {
-  Speaker.chime.calls.map(call => call.args.note.name).join(" ")
-}
-
-// Types each letter, at a lullaby's pace.
-fn play(tab: BrowserTab, letters: Str) {
-  for letter in letters.chars {
-    tab.press("{letter}")
-    wait(900ms)
-  }
-}
-
-fn meters(tab: BrowserTab) -> List<Text> {
-  ["moss", "pip", "clover", "thimble", "bramble", "wren"].map(
-    id => tab.attribute(css("#{id} .meter"), "aria-valuenow") else ""
-  )
-}
 
 test "the litter waits, wide awake, until the first note" {
   tab = open_tab("/")
@@ -44,7 +16,7 @@ test "the litter waits, wide awake, until the first note" {
 
 test "a step that's repeated soothes the quick learners first" {
   tab = open_tab("/")
-  play(tab, "dfdfdf")
+  type_tune(tab, "dfdfdf")
   expect tab.texts(css(".murmur")) == ["?", "♥", "♥", "♥", "♥", "♥"]
   expect meters(tab) == ["9", "4", "11", "9", "3", "9"]
 }
@@ -81,14 +53,14 @@ test "they object to being hurried" {
 
 test "with no surprises, four fall asleep and the curious two fidget" {
   tab = open_tab("/")
-  play(tab, "gfdsa".repeat(7))
+  type_tune(tab, "gfdsa".repeat(7))
   expect tab.texts(css(".mood"))
     == ["fast asleep", "fidgeting", "fast asleep", "fast asleep", "fidgeting", "fast asleep"]
   expect tab.texts(css(".tally")) == ["Night 1 · 4 of 6 asleep"]
 }
 
 test "each key chimes its own note" {
-  play(open_tab("/"), "asdfg54321")
+  type_tune(open_tab("/"), "asdfg54321")
   expect chimes() == "do re mi sol la la sol mi re do"
 }
 
@@ -96,9 +68,9 @@ test "muting silences the page but not the game, and lasts through a reload" {
   tab = open_tab("/")
   tab.click("Mute")
   tab.reload()
-  play(tab, "a")
+  type_tune(tab, "a")
   expect chimes() == "" and tab.count(css(".murmur")) == 6
   tab.click("Mute")
-  play(tab, "s")
+  type_tune(tab, "s")
   expect chimes() == "re"
 }

@@ -1,12 +1,15 @@
 // The night that's being played, and the clock that moves it on.
 import storage
 import ./cast { ticks_a_second }
-import ./memory { Memory }
-import ./night { Night, Sound }
+import ./diary { Diary }
+import ./night { Sound }
 import ./speaker { Speaker }
 import ./tune { Note }
 
-pub var tonight = Night(1, [Memory(); 6])
+// If another tab finishes a night, this one moves on to the next as well.
+live saved = storage.slot("diary", Diary(), on.outside_change: start_next_night())
+
+pub var tonight = @saved.value.next_night()
 
 // The clock waits at dusk until the player is ready.
 pub var has_begun = false
@@ -16,9 +19,18 @@ pub live is_muted = @muting.value
 
 pub fn toggle_sound() { @muting.set(not @is_muted) }
 
-pub fn play(note: Note) {
+pub fn start_next_night() {
+  @tonight = @saved.value.next_night()
+  @has_begun = false
+}
+
+pub fn begin() {
   Speaker.switch_on()
   @has_begun = true
+}
+
+pub fn play(note: Note) {
+  begin()
   make_heard(@tonight.play(note))
 }
 
@@ -29,13 +41,26 @@ fn make_heard(made: Sound?) {
   for who in sound.voices { Speaker.hum(who, sound.turn.note) }
 }
 
-task keep_time {
-  run while @has_begun and not @tonight.is_won()
+var is_in_view = Window.is_visible()
 
+task watch_visibility {
   loop {
+    await Window.wait_for(["visibilitychange"])
+    @is_in_view = Window.is_visible()
+  }
+}
+
+// A hidden tab's timers are too slow to keep a tune, so the night waits.
+task keep_time {
+  run while @has_begun and @is_in_view and not @tonight.is_won()
+
+  while not @tonight.is_won() {
     await sleep(1s / ticks_a_second)
     make_heard(@tonight.tick())
   }
+
+  won = copy @tonight
+  @saved.change(it => it.record(won))
 }
 
 // Once the burrow is quiet, the crickets outside can be heard for a little while.

@@ -13,7 +13,7 @@ pub type Quickness = Int where 1 <= it <= 100
 
 // There's a row for the note that a step leaves, and a column for the note that it reaches.
 pub type Memory { strengths: [[Strength; 5]; 5] }
-Memory is Json
+pub Memory is Json
 
 pub fn Memory.new() -> Memory {
   claim every step: Step { not result.has_heard(step) }

@@ -1,5 +1,6 @@
-// What the page says about each youngster.
+// What the page says about the youngsters and their nights.
 import ./cast { Who }
+import ./diary { Entry }
 import ./youngster { Reaction, Youngster }
 
 pub table name(who: Who) -> Str {
@@ -45,4 +46,24 @@ pub table murmur(reaction: Reaction) -> Str {
   :delighted => "ooh!"
   :startled  => "eep!"
   :hurried   => "too fast!"
+}
+
+pub table dusk(night_number: Int) -> Str {
+  1    => "It's bedtime. Make up a short tune, and play it slowly, round and round, until all six are asleep. Try D F D S A."
+  2    => "They remember last night's tune. Play it again, and listen for Clover and Wren once they're drowsy."
+  3    => "Moss and Pip have been practicing too. When someone starts to hum, try lifting your hands."
+  4    => "Even Thimble and Bramble will join in tonight, and they can carry the tune a long way."
+  5    => "The moon is full, and they know the tune by heart. Perhaps they won't need you at all."
+  else => "The lullaby is theirs now. Listen, play along, or teach them a new one."
+}
+
+pub fn summary(entry: Entry) -> Text {
+  time = "{entry.seconds / 60}:{(entry.seconds % 60).zero_pad(2)}"
+  played = entry.notes_played.with_noun("note", "notes")
+  if entry.notes_carried == 0 { return "It took {time}, and you played {played}." }
+  if entry.notes_played == 0 {
+    return "It took {time}, and they hummed all {entry.notes_carried} notes."
+  }
+
+  "It took {time}. You played {played}, and they hummed {entry.notes_carried} by themselves."
 }

@@ -1,0 +1,25 @@
+/* It has room for its longest words, so that the nests don't jump as they change. */
+.bedside {
+  display: flex;
+  flex-wrap: wrap;
+  justify-content: center;
+  align-items: center;
+  align-content: center;
+  gap: 0.4rem 1.5rem;
+  min-height: 4.75rem;
+  text-align: center;
+}
+
+p { max-width: 44rem; margin: 0; font: 1.25rem/1.3 var(--font-heading); text-wrap: balance }
+h2 { margin: 0; font: italic 400 1.9rem/1.2 var(--font-heading); color: var(--lamp) }
+.goodnight p { font-size: 1.05rem }
+.goodnight { animation: appear 1.5s }
+
+@keyframes appear { from { opacity: 0 } }
+
+@media (max-width: 700px), (max-height: 560px) {
+  p, .goodnight p { font-size: 0.95rem }
+  h2 { font-size: 1.25rem }
+}
+
+@media (max-width: 700px) { .bedside { min-height: 6.5rem } }

@@ -1,0 +1,36 @@
+// The words and buttons between the nests and the keys.
+import ./diary
+import ./game
+import ./night { breath }
+import ./words
+
+pub view Bedside() {
+  <section class="bedside" aria-label="Bedside">
+    if game.tonight.is_won() { <Goodnight/> } else if not game.has_begun { <Dusk/> }
+  </section>
+}
+
+view Dusk() {
+  <p>{words.dusk(game.tonight.number)}</p>
+  if breath(game.tonight.number) is none {
+    <button class="primary" autofocus on.click={game.begin()}>"Just listen"</button>
+  }
+}
+
+view Goodnight() {
+  live entry = diary.entry_for(game.tonight)
+
+  <div class="goodnight" role="status">
+    <h2>
+      if @entry.notes_played == 0 {
+        "They sang themselves to sleep."
+      } else {
+        "All six are asleep."
+      }
+    </h2>
+    <p>{words.summary(@entry)}</p>
+  </div>
+  <button class="primary" autofocus on.click={game.start_next_night()}>
+    "On to night {game.tonight.number + 1}"
+  </button>
+}

@@ -1,0 +1,42 @@
+// What lasts from one night to the next, which is also what the browser saves.
+import json { Json }
+import ./cast { ticks_a_second }
+import ./memory { Memory }
+import ./night { Night }
+
+pub data Entry is Json { seconds: Size, notes_played: Size, notes_carried: Size }
+
+pub type Diary { pub readonly nights: List<Entry>, memories: [Memory; 6] }
+pub Diary is Json
+
+pub fn Diary.new() -> Diary { Diary { nights: [], memories: [Memory(); 6] } }
+
+pub fn Diary.next_night(self) -> Night {
+  claim result.number == @nights.size + 1
+  claim every place, youngster in result.litter { youngster.memory == @memories[place] }
+
+  Night(@nights.size + 1, @memories)
+}
+
+pub fn entry_for(night: Night) -> Entry {
+  Entry {
+    seconds: night.ticks / ticks_a_second,
+    notes_played: night.notes_played,
+    notes_carried: night.notes_carried,
+  }
+}
+
+// A night only counts if it's won, and only once, even if two tabs have played it.
+pub fn Diary.record(edit self, night: Night) {
+  spec counts = night.number == old @nights.size + 1
+    and every youngster in night.litter { youngster.is_asleep() }
+  claim if not counts { identical(self, old self) }
+  claim if counts { @nights == old @nights + [entry_for(night)] }
+  claim if counts {
+    every place, youngster in night.litter { @memories[place] == youngster.memory }
+  }
+
+  if not night.is_won() or night.number != @nights.size + 1 { return }
+  @nights.push(entry_for(night))
+  for place, youngster in night.litter { @memories[place] = youngster.memory }
+}

@@ -1,0 +1,65 @@
+// Helpers for the tests that drive the page.
+import json
+import test_tabs { BrowserTab, css, open_blank_tab, wait }
+import ./cast { Who }
+import ./diary { Diary }
+import ./helpers { lullaby, play_to_the_end }
+import ./speaker { Speaker }
+import ./tune { Note }
+
+pub data SilentSpeaker {}
+
+pub SilentSpeaker is Speaker {
+  fn switch_on(self) {}
+  fn chime(self, _note: Note) {}
+  fn hum(self, _who: Who, _note: Note) {}
+  fn chirp(self) {}
+}
+
+pub fn chimes() -> Text {
+  Speaker.chime.calls.map(call => call.args.note.name).join(" ")
+}
+
+// Types each letter, at a lullaby's pace.
+pub fn type_tune(tab: BrowserTab, letters: Str) {
+  for letter in letters.chars {
+    tab.press("{letter}")
+    wait(900ms)
+  }
+}
+
+pub fn meters(tab: BrowserTab) -> List<Text> {
+  ["moss", "pip", "clover", "thimble", "bramble", "wren"].map(
+    id => tab.attribute(css("#{id} .meter"), "aria-valuenow") else ""
+  )
+}
+
+// Opens the page at dusk, with every earlier night already won.
+pub fn open_night(number: Int) -> BrowserTab {
+  var diary = Diary()
+  for _ in 1..number {
+    var night = diary.next_night()
+    play_to_the_end(edit night, lullaby)
+    diary.record(night)
+  }
+
+  tab = open_blank_tab()
+  tab.store(:local, "diary", json.encode(diary))
+  tab.visit("/")
+  tab
+}
+
+// Plays the tune that the page suggests, with a stray note whenever someone is seen to fidget.
+pub fn play_until_won(tab: BrowserTab) {
+  var at = 0, strays = 0
+  while tab.is_enabled("do") {
+    expect at < 300
+    if tab.texts(css(".mood")).has("fidgeting") {
+      type_tune(tab, ["g", "a", "s", "f"][strays % 4])
+      strays += 1
+    }
+
+    type_tune(tab, ["d", "f", "d", "s", "a"][at % 5])
+    at += 1
+  }
+}

@@ -1,0 +1,99 @@
+import test_tabs { becomes_true, css, open_blank_tab, open_tab, wait }
+import ./driving { SilentSpeaker, chimes, meters, open_night, type_tune, play_until_won }
+
+with test_tabs, Speaker = SilentSpeaker {}
+
+test "the suggested tune wins the first night, which is kept through a reload" {
+  tab = open_tab("/")
+  play_until_won(tab)
+  expect tab.is_visible("All six are asleep.")
+  expect tab.texts(css(".tally")) == ["Night 1 · 6 of 6 asleep"]
+  expect tab.has_text(css(".goodnight"), "you played {Speaker.chime.calls.size} notes.")
+  expect Speaker.hum.calls.is_empty()
+  tab.reload()
+  expect tab.texts(css(".tally")) == ["Night 2 · 0 of 6 asleep"]
+}
+
+test "a won night stays won and silent, whatever is pressed" {
+  tab = open_tab("/")
+  play_until_won(tab)
+  notes = chimes()
+  type_tune(tab, "agag")
+  wait(5m)
+  expect tab.texts(css(".tally")) == ["Night 1 · 6 of 6 asleep"] and chimes() == notes
+  tab.click("On to night 2")
+  expect tab.texts(css(".tally")) == ["Night 2 · 0 of 6 asleep"]
+  expect meters(tab) == ["18", "2", "14", "9", "1", "11"]
+}
+
+test "a reload in the middle of a night starts that night again" {
+  tab = open_night(2)
+  type_tune(tab, "dfdsadfdsa")
+  tab.reload()
+  expect tab.texts(css(".tally")) == ["Night 2 · 0 of 6 asleep"]
+  expect meters(tab) == ["18", "2", "14", "9", "1", "11"]
+}
+
+test "on the fifth night they sing themselves to sleep, and no sleeper is ever heard" {
+  expect not open_night(4).is_visible("Just listen")
+  tab = open_night(5)
+  tab.click("Just listen")
+  var seconds = 0.0, hums = 0
+  while tab.is_enabled("do") {
+    wait(100ms)
+    seconds += 0.1
+    expect seconds < 120.0
+    for call in Speaker.hum.calls[hums..] {
+      expect tab.count(css("#{call.args.who.name} .hummed", text: "♪ {call.args.note.name}")) == 1
+      expect tab.count(css("#{call.args.who.name} .zzz")) == 0
+    }
+
+    hums = Speaker.hum.calls.size
+  }
+
+  expect tab.is_visible("They sang themselves to sleep.") and tab.count(css(".zzz")) == 18
+  expect chimes() == "" and hums > 30
+}
+
+test "the night waits while its tab is hidden" {
+  tab = open_night(5)
+  tab.click("Just listen")
+  wait(5s)
+  tab.hide()
+  hums = Speaker.hum.calls.size
+  wait(1m)
+  expect Speaker.hum.calls.size == hums
+  tab.show()
+  wait(2s)
+  expect Speaker.hum.calls.size > hums
+}
+
+test "two tabs that play the same night win it only once" {
+  first = open_night(5)
+  second = open_tab("/")
+  first.click("Just listen")
+  wait(each(0s, 3s))
+  second.click("Just listen")
+  wait(2m)
+  first.reload()
+  second.reload()
+  for tab in [first, second] {
+    expect tab.texts(css(".tally")) == ["Night 6 · 0 of 6 asleep"]
+  }
+}
+
+test "a diary that can't be read gives a new litter" {
+  tab = open_blank_tab()
+  tab.store(:local, "diary", each("\{", `{"nights":[],"memories":[]}`))
+  tab.visit("/")
+  expect tab.texts(css(".tally")) == ["Night 1 · 0 of 6 asleep"]
+}
+
+test "the nights go on when nothing can be saved" {
+  tab = open_night(5)
+  tab.set_storage_full(true)
+  tab.click("Just listen")
+  expect becomes_true(2m, () => tab.is_disabled("do"))
+  tab.click("On to night 6")
+  expect tab.texts(css(".tally")) == ["Night 6 · 0 of 6 asleep"]
+}
