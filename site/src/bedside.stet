@@ -1,12 +1,19 @@
 // The words and buttons between the nests and the keys.
+import ./advice { advice }
 import ./diary
 import ./game
 import ./night { breath }
 import ./words
 
 pub view Bedside() {
-  <section class="bedside" aria-label="Bedside">
-    if game.tonight.is_won() { <Goodnight/> } else if not game.has_begun { <Dusk/> }
+  <section class="bedside" aria-label="Bedside" aria-live="polite">
+    if game.tonight.is_won() {
+      <Goodnight/>
+    } else if game.has_begun {
+      <p>{advice(game.tonight)}</p>
+    } else {
+      <Dusk/>
+    }
   </section>
 }
 
@@ -20,7 +27,7 @@ view Dusk() {
 view Goodnight() {
   live entry = diary.entry_for(game.tonight)
 
-  <div class="goodnight" role="status">
+  <div class="goodnight">
     <h2>
       if @entry.notes_played == 0 {
         "They sang themselves to sleep."

@@ -28,6 +28,11 @@
 .syllable { font: 700 1.5rem/1 var(--font-heading) }
 kbd { padding: 0 0.45em; border: 0; background: #0002; box-shadow: none; color: inherit; font-size: 0.75rem }
 
+.hints { position: absolute; inset: 0.55rem 0.3rem auto; display: flex; flex-wrap: wrap; justify-content: center; gap: 2px; max-width: 4.6rem; margin: auto }
+.dot, .spark { width: 1.4rem; height: 1.4rem; border-radius: 50%; background: #2a1a1c; font: 700 0.75rem/1.4rem var(--font-sans); text-align: center }
+.dot { color: color-mix(in srgb, var(--quilt) 55%, #fff) }
+.spark { color: var(--lamp); font-size: 1rem; box-shadow: 0 0 0 2px #fff9 }
+
 .ring {
   position: absolute;
   inset: 0;
@@ -40,5 +45,11 @@ kbd { padding: 0 0.45em; border: 0; background: #0002; box-shadow: none; color: 
 }
 
 @keyframes ring { from { opacity: 1 } }
+
+@media (max-width: 700px), (max-height: 700px) {
+  .dot, .spark { width: 1.05rem; height: 1.05rem; font-size: 0.65rem; line-height: 1.05rem }
+  .hints { max-width: 3.5rem; top: 0.4rem }
+  .syllable { font-size: 1.2rem }
+}
 
 @media (hover: none) { kbd { display: none } }

@@ -1,6 +1,8 @@
 // The five keys, for a pointer or a keyboard.
+import ./advice { who_would_be }
 import ./game
 import ./tune { Note }
+import ./words
 
 table letter(note: Note) -> Str {
   :do  => "A"
@@ -41,7 +43,19 @@ view Key(note: Note) {
     if game.tonight.last_note == note {
       <span class="ring" key={game.tonight.notes_played + game.tonight.notes_carried}></span>
     }
+    <Hints note={note}/>
     <span class="syllable">{note.name}</span>
     <kbd>{letter(note)}</kbd>
   </button>
+}
+
+view Hints(note: Note) {
+  <span class="hints">
+    if not who_would_be(:delighted, note, game.tonight).is_empty() {
+      <span class="spark">"✦"</span>
+    }
+    for who in who_would_be(:soothed, note, game.tonight) {
+      <span class="dot who-{who.name}">{words.name(who).first_bytes(1)}</span>
+    }
+  </span>
 }

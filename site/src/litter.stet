@@ -22,7 +22,7 @@ view Bed(youngster: Youngster, notes_so_far: Int) {
       // A new key starts the animations again at each note.
       <Murmur youngster={youngster} key={if youngster.is_asleep() { -1 } else { notes_so_far }}/>
     </div>
-    <h2>{words.name(youngster.who)} <small>{words.nature(youngster.who)}</small></h2>
+    <h2><span>{words.name(youngster.who)}</span> <small>{words.nature(youngster.who)}</small></h2>
     <Meter youngster={youngster}/>
     <p class="mood">{@mood.label}</p>
   </li>

@@ -5,14 +5,18 @@ import ./youngster { Youngster }
 
 pub data Lead { who: Who, turn: Turn }
 
+pub fn has_voice(youngster: Youngster, night_number: Int) -> Bool {
+  night_number >= youngster.who.finds_voice
+}
+
 pub fn joins_in(youngster: Youngster, turn: Turn, night_number: Int) -> Bool {
-  night_number >= youngster.who.finds_voice and youngster.would_join_in(turn)
+  has_voice(youngster, night_number) and youngster.would_join_in(turn)
 }
 
 fn can_lead(youngster: Youngster, turn: Turn, night_number: Int) -> Bool {
   // A phrase only opens on a note that the singer knows a way on from.
   knows_a_way_on = turn.from is not none or best_way_on(youngster, turn.note) > 0
-  night_number >= youngster.who.finds_voice and youngster.can_hum(turn) and knows_a_way_on
+  has_voice(youngster, night_number) and youngster.can_hum(turn) and knows_a_way_on
 }
 
 fn best_way_on(youngster: Youngster, from: Note) -> Int {

@@ -12,6 +12,12 @@ pub table name(who: Who) -> Str {
   :wren    => "Wren"
 }
 
+pub fn names(several: [Who]) -> Text {
+  last = several.last() else return "nobody"
+  if several.size == 1 { return name(last) }
+  "{several[..several.size - 1].map(who => name(who)).join(", ")} and {name(last)}"
+}
+
 pub table nature(who: Who) -> Str {
   :moss    => "dozy"
   :pip     => "curious"
@@ -48,8 +54,10 @@ pub table murmur(reaction: Reaction) -> Str {
   :hurried   => "too fast!"
 }
 
-pub table dusk(night_number: Int) -> Str {
-  1    => "It's bedtime. Make up a short tune, and play it slowly, round and round, until all six are asleep. Try D F D S A."
+pub const suggested_tune = "mi, sol, mi, re, do"
+
+pub table dusk(night_number: Int) -> Text {
+  1    => "It's bedtime. Make up a short tune, and play it slowly, round and round, until all six are asleep. Try {suggested_tune}."
   2    => "They remember last night's tune. Play it again, and listen for Clover and Wren once they're drowsy."
   3    => "Moss and Pip have been practicing too. When someone starts to hum, try lifting your hands."
   4    => "Even Thimble and Bramble will join in tonight, and they can carry the tune a long way."

@@ -1,0 +1,79 @@
+// Reads the state of the burrow, and says what would help.
+import ./cast { Who }
+import ./night { Night }
+import ./singing
+import ./tune { Note, Turn }
+import ./words
+import ./youngster { Reaction, Youngster }
+
+// Those who would have this reaction if the note came next, without being rushed.
+pub fn who_would_be(reaction: Reaction, note: Note, night: Night) -> List<Who> {
+  turn = Turn { from: night.last_note, note }
+  those(night, youngster => youngster.is_awake() and youngster.reaction_to(turn) == reaction)
+}
+
+fn those(night: Night, matches: fn(Youngster) -> Bool) -> List<Who> {
+  Who.all.filter(who => matches(night.youngster(who)))
+}
+
+pub fn advice(night: Night) -> Text {
+  if night.litter.any(youngster => youngster.reaction == :hurried) {
+    return "Slower! A lullaby wants about one note a second."
+  }
+
+  if night.solo > 0 and night.is_out_of_breath() {
+    return "That's as far as they can go alone tonight. Take up the tune again."
+  }
+
+  if night.last_note is none {
+    return if night.notes_played + night.notes_carried == 0 and night.ticks < 30 {
+      "Hush…"
+    } else {
+      "It's gone quiet, and their drowsiness is wearing off. Play on."
+    }
+  }
+
+  if night.solo > 0 {
+    return "They're carrying the tune. Listen, or play a key to take it back."
+  }
+
+  about_fidgeting(night) else about_progress(night)
+}
+
+fn about_fidgeting(night: Night) -> Text? {
+  fidgeters = those(night, youngster => youngster.is_fidgeting())
+  if fidgeters.is_empty() { return none }
+  at_risk =
+    those(night, youngster => youngster.is_sleeping_lightly() and not youngster.who.is_curious())
+  warning = if at_risk.is_empty() {
+    ""
+  } else {
+    " But {are(at_risk)} stirring, and might be woken by it."
+  }
+
+  "{are(fidgeters)} fidgeting. Play a key marked ✦ for a surprise.{warning}"
+}
+
+fn about_progress(night: Night) -> Text {
+  awake = those(night, youngster => youngster.is_awake())
+  singers =
+    those(night, youngster => youngster.is_drowsy() and singing.has_voice(youngster, night.number))
+  if not singers.is_empty() {
+    return "{are(singers)} drowsy enough to hum. Try lifting your hands."
+  }
+
+  if awake.size <= 2 {
+    return "Only {are(awake)} still awake. Keep the tune simple, before the others' naps run out."
+  }
+
+  if night.number == 1
+      and not night.litter.any(youngster => youngster.is_drowsy() or youngster.is_asleep()) {
+    return "They're learning. Keep repeating a few notes, such as {words.suggested_tune}."
+  }
+
+  "Keep going. The dots on each key show who it would soothe next."
+}
+
+fn are(some_of_them: [Who]) -> Text {
+  "{words.names(some_of_them)} {if some_of_them.size == 1 { "is" } else { "are" }}"
+}

@@ -1,0 +1,73 @@
+import test_tabs { css, open_tab, wait }
+import ./driving { SilentSpeaker, open_night, type_tune }
+import ./speaker { Speaker }
+
+with test_tabs, Speaker = SilentSpeaker {}
+
+const said = css(".bedside p")
+
+test "the advice follows a first night" {
+  tab = open_tab("/")
+  type_tune(tab, "gf")
+  expect tab.texts(said)
+    == ["They're learning. Keep repeating a few notes, such as mi, sol, mi, re, do."]
+  tab.press("d")
+  tab.press("s")
+  expect tab.texts(said) == ["Slower! A lullaby wants about one note a second."]
+  wait(4s)
+  expect tab.texts(said) == ["It's gone quiet, and their drowsiness is wearing off. Play on."]
+  type_tune(tab, "gfdsa".repeat(7))
+  expect tab.texts(said) == ["Pip and Bramble are fidgeting. Play a key marked ✦ for a surprise."]
+  type_tune(tab, "d")
+  expect tab.texts(said) == [
+    "Only Pip and Bramble are still awake. Keep the tune simple, before the others' naps run out.",
+  ]
+}
+
+test "a surprise wakes a stirring sleeper, as the advice warns" {
+  tab = open_tab("/")
+  type_tune(tab, "gfdsa".repeat(10))
+  expect tab.has_text(said, "But Wren is stirring, and might be woken by it.")
+  expect tab.texts(css("#wren .mood")) == ["stirring"]
+  type_tune(tab, "d")
+  expect tab.texts(css("#wren .mood")) == ["drowsy"] and tab.texts(css("#wren .murmur")) == ["eep!"]
+  expect tab.texts(css("#thimble .mood")) == ["fast asleep"]
+}
+
+test "lifting your hands when advised lets them sing, until their breath runs out" {
+  tab = open_night(2)
+  var at = 0
+  while not tab.has_text(said, "Try lifting your hands.") {
+    expect at < 30
+    type_tune(
+      tab,
+      if tab.has_text(said, "fidgeting") { "g" } else { ["d", "f", "d", "s", "a"][at % 5] },
+    )
+    at += 1
+  }
+
+  wait(1200ms)
+  expect tab.texts(said) == ["They're carrying the tune. Listen, or play a key to take it back."]
+  wait(3s)
+  expect tab.texts(said) == ["That's as far as they can go alone tonight. Take up the tune again."]
+}
+
+test "the dots on a key are those whom it then soothes" {
+  tab = open_tab("/")
+  type_tune(tab, "dfdfd")
+  expect tab.texts(css(".note-sol .dot")) == ["P", "C", "T", "B", "W"]
+    and tab.count(css(".dot")) == 5
+  type_tune(tab, "f")
+  expect tab.texts(css(".bed:has(.is-soothed) h2 span"))
+    == ["Pip", "Clover", "Thimble", "Bramble", "Wren"]
+}
+
+test "a star marks each key that would end the fidgeting, and sleepers have no dots" {
+  tab = open_tab("/")
+  expect tab.count(css(".spark")) == 0
+  type_tune(tab, "gfdsa".repeat(7))
+  expect tab.texts(css(".key:has(.spark) .syllable")) == ["do", "re", "mi", "sol"]
+  expect tab.count(css(".dot")) == 0
+  type_tune(tab, "s")
+  expect tab.texts(css(".murmur")) == ["ooh!", "ooh!"] and tab.count(css(".spark")) == 0
+}
