@@ -26,7 +26,7 @@ pub fn advice(night: Night) -> Text {
   }
 
   if night.last_note is none {
-    return if night.notes_played + night.notes_carried == 0 and night.ticks < 30 {
+    return if night.notes_so_far() == 0 and night.ticks < 30 {
       "Hush…"
     } else {
       "It's gone quiet, and their drowsiness is wearing off. Play on."

@@ -2,6 +2,7 @@ import icons { Icon }
 import widgets/tooltips
 import ./bedside { Bedside }
 import ./game
+import ./garland { Garland }
 import ./keys { Keys }
 import ./litter { Litter }
 import ./scenery { Earth, Sky }
@@ -24,6 +25,7 @@ view Page() {
     <main>
       <div class="burrow">
         <Earth sleepers={game.tonight.sleepers()}/>
+        <Garland beads={game.beads}/>
         <Litter night={game.tonight}/>
         <Bedside/>
       </div>

@@ -2,6 +2,7 @@
 import storage
 import ./cast { ticks_a_second }
 import ./diary { Diary }
+import ./garland { Bead, most_beads }
 import ./night { Sound }
 import ./speaker { Speaker }
 import ./tune { Note }
@@ -10,6 +11,8 @@ import ./tune { Note }
 live saved = storage.slot("diary", Diary(), on.outside_change: start_next_night())
 
 pub var tonight = @saved.value.next_night()
+
+pub var beads: List<Bead> = []
 
 // The clock waits at dusk until the player is ready.
 pub var has_begun = false
@@ -21,6 +24,7 @@ pub fn toggle_sound() { @muting.set(not @is_muted) }
 
 pub fn start_next_night() {
   @tonight = @saved.value.next_night()
+  @beads = []
   @has_begun = false
 }
 
@@ -31,11 +35,13 @@ pub fn begin() {
 
 pub fn play(note: Note) {
   begin()
-  make_heard(@tonight.play(note))
+  perform(@tonight.play(note))
 }
 
-fn make_heard(made: Sound?) {
+fn perform(made: Sound?) {
   sound = made else return
+  @beads.push(Bead { place: @tonight.notes_so_far(), sound })
+  if @beads.size > most_beads { _ = @beads.remove(0) }
   if @is_muted { return }
   if sound.is_played { Speaker.chime(sound.turn.note) }
   for who in sound.voices { Speaker.hum(who, sound.turn.note) }
@@ -56,7 +62,7 @@ task keep_time {
 
   while not @tonight.is_won() {
     await sleep(1s / ticks_a_second)
-    make_heard(@tonight.tick())
+    perform(@tonight.tick())
   }
 
   won = copy @tonight

@@ -41,7 +41,7 @@ view Key(note: Note) {
     on.keydown.enter={if event.repeat { event.prevent_default() }}
   >
     if game.tonight.last_note == note {
-      <span class="ring" key={game.tonight.notes_played + game.tonight.notes_carried}></span>
+      <span class="ring" key={game.tonight.notes_so_far()}></span>
     }
     <Hints note={note}/>
     <span class="syllable">{note.name}</span>

@@ -8,7 +8,7 @@ import ./youngster { Youngster }
 pub view Litter(night: Night) {
   <ul class="litter" aria-label="The litter">
     for youngster in night.litter key youngster.who {
-      <Bed youngster={youngster} notes_so_far={night.notes_played + night.notes_carried}/>
+      <Bed youngster={youngster} notes_so_far={night.notes_so_far()}/>
     }
   </ul>
 }

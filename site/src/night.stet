@@ -61,6 +61,8 @@ pub fn Night.youngster(self, who: Who) -> read Youngster { @litter[Int(who)] }
 
 pub fn Night.sleepers(self) -> Int { @litter.count(youngster => youngster.is_asleep()) }
 
+pub fn Night.notes_so_far(self) -> Int { @notes_played + @notes_carried }
+
 pub fn Night.is_won(self) -> Bool {
   claim result == every who: Who { @youngster(who).is_asleep() }
 
