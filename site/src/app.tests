@@ -1,5 +1,5 @@
 import test_tabs { css, open_tab, wait }
-import ./driving { SilentSpeaker, chimes, meters, type_tune }
+import ./driving { SilentSpeaker, chimes, meters, open_night, type_tune }
 
 with test_tabs, Speaker = SilentSpeaker {}
 
@@ -73,4 +73,14 @@ test "muting silences the page but not the game, and lasts through a reload" {
   tab.click("Mute")
   type_tune(tab, "s")
   expect chimes() == "re"
+}
+
+test "the nests and the keys fit on the screen together" {
+  set_time_limit(60s)
+  (width, height) = each((360, 660), (390, 800), (800, 370), (820, 1100), (1366, 650), (1920, 1080))
+  tab = open_night(5)
+  tab.resize(width, height)
+  expect not tab.overflows_horizontally(css("html"))
+  keys = tab.bounding_box(css(".keys"))
+  expect keys.y + keys.height <= F64(height)
 }

@@ -22,4 +22,6 @@ h2 { margin: 0; font: italic 400 1.9rem/1.2 var(--font-heading); color: var(--la
   h2 { font-size: 1.25rem }
 }
 
-@media (max-width: 700px) { .bedside { min-height: 6.5rem } }
+@media (max-height: 720px) { .bedside { min-height: 3.75rem } }
+@media (max-width: 700px) { .bedside { min-height: 5.75rem; padding-inline: 0.6rem } }
+@media (max-height: 560px) { .bedside { min-height: 2.9rem } }

@@ -52,4 +52,11 @@ kbd { padding: 0 0.45em; border: 0; background: #0002; box-shadow: none; color: 
   .syllable { font-size: 1.2rem }
 }
 
-@media (hover: none) { kbd { display: none } }
+@media (max-width: 700px) { .key { height: calc(clamp(5.5rem, 13dvh, 7rem) - var(--pitch) * 0.2rem); border-radius: 1.1rem } }
+
+@media (max-height: 560px) {
+  .key { height: 4rem; border-radius: 1rem; padding-bottom: 0.25rem; flex-direction: row; align-items: flex-end; justify-content: center }
+  .hints { max-width: 5rem; top: 0.2rem }
+}
+
+@media (hover: none), (max-width: 500px) { kbd { display: none } }

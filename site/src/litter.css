@@ -3,13 +3,13 @@
   grid-template-columns: repeat(6, minmax(0, 1fr));
   gap: 0.25rem clamp(0.5rem, 1.6vw, 1.5rem);
   width: min(100%, 165dvh);
-  margin: 0 auto;
+  margin: 0.6rem auto 0;
   padding: 0;
   list-style: none;
 }
 
 .bed { position: relative; display: grid; justify-items: center; gap: 0.3rem; margin: 0; text-align: center }
-.nest { position: relative; width: 100% }
+.nest { position: relative; width: min(100%, 21dvh) }
 h2 { margin: 0; font: 700 1.3rem/1.15 var(--font-heading); color: var(--cream) }
 h2 small { display: block; font-size: 0.95rem; font-style: italic; font-weight: 400; color: var(--dim) }
 .mood { margin: 0; font-size: 0.8rem; line-height: 1.2; color: var(--dim) }
@@ -23,7 +23,7 @@ h2 small { display: block; font-size: 0.95rem; font-style: italic; font-weight: 
 .murmurs { position: absolute; inset: 0; pointer-events: none; font-family: var(--font-heading) }
 .murmur {
   position: absolute;
-  top: -0.9rem;
+  top: -0.4rem;
   left: 50%;
   translate: -50%;
   font-size: 1.15rem;
@@ -45,7 +45,7 @@ h2 small { display: block; font-size: 0.95rem; font-style: italic; font-weight: 
 @keyframes rise {
   0% { opacity: 0; transform: translateY(10px) scale(0.7) }
   15% { opacity: 1 }
-  100% { opacity: 0.85; transform: translateY(-10px) }
+  100% { opacity: 0.95; transform: translateY(-4px) }
 }
 
 @keyframes drift {
@@ -54,11 +54,17 @@ h2 small { display: block; font-size: 0.95rem; font-style: italic; font-weight: 
   100% { opacity: 0; transform: translate(22px, -48px) scale(1.3) }
 }
 
-@media (max-width: 700px) and (orientation: portrait) {
-  .litter { grid-template-columns: repeat(3, minmax(0, 1fr)); row-gap: 0.5rem }
-  .bed { gap: 0.2rem }
-  .nest { width: min(86%, 12dvh) }
+@media (max-width: 700px), (max-height: 560px) {
+  .bed { gap: 0.15rem }
   h2 { font-size: 1rem }
-  h2 small { font-size: 0.75rem }
-  .murmur { font-size: 0.9rem; top: -0.5rem }
+  h2 small { display: none }
+  .mood { font-size: 0.75rem }
+  .murmur { font-size: 0.85rem }
+  .murmur.is-delighted { font-size: 1rem }
+  .zzz { font-size: 1rem; top: 35% }
+}
+
+@media (max-width: 700px) and (orientation: portrait) {
+  .litter { grid-template-columns: repeat(3, minmax(0, 1fr)); row-gap: 0.7rem; margin-top: 0.2rem }
+  .nest { width: min(88%, max(3.8rem, 22dvh - 5rem)) }
 }

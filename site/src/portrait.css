@@ -25,8 +25,8 @@
 .ear.left { transform-origin: 70px 78px; transform: rotate(calc(var(--doze) * -18deg)) }
 .ear.right { transform-origin: 90px 78px; transform: rotate(calc(var(--doze) * 18deg)) }
 .quilt { transform-origin: 80px 162px; transform: scaleY(calc(0.5 + var(--doze) * 0.42)) }
-.is-sleeping .head { transform: translate(-2px, 15px) rotate(-13deg) }
-.is-sleeping .quilt { transform: scaleY(1) }
+.is-sleeping .head { transform: translate(-2px, 6px) rotate(-14deg) }
+.is-sleeping .quilt { transform: scaleY(0.94) }
 
 /* Each starts its loops at a different moment, so that the six don't move as one. */
 .creature, .tail, .eye, .ear { animation-delay: calc(var(--place) * -1.37s) !important }

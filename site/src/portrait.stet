@@ -62,15 +62,13 @@ view Eye(x: Int, doze: F64, is_shut: Bool) {
     if is_shut {
       <path class="line shut" d="M-8 0Q0 8 8 0"/>
     } else {
+      top = doze * 13.0 - 13.0
       <g class="eye">
-        <ellipse fill="#2a1a1c" rx="7.5" ry="8.5"/>
-        <circle fill="#fff" cx="2.5" cy="-3" r="2.7"/>
-        <circle fill="#fff" cx="-2.5" cy="4" r="1.2"/>
-      </g>
-      edge = doze * 12.0 - 13.0
-      <g transform="rotate({if x < 80 { -10 } else { 10 }})">
-        <path class="fur" d="M-9 -13H9V{edge}Q0 {edge + 6.0} -9 {edge}Z"/>
-        <path class="line" opacity={min(doze * 2.5, 1.0)} d="M8 {edge}Q0 {edge + 6.0} -8 {edge}"/>
+        <g transform="rotate({if x < 80 { -14.0 * doze } else { 14.0 * doze }})">
+          <path fill="#2a1a1c" d="M-8 1C-8 {top} 8 {top} 8 1C8 10.5 -8 10.5 -8 1Z"/>
+        </g>
+        <circle fill="#fff" cx="2.5" cy={doze * 7.0 - 3.5} r={2.8 - doze * 1.7}/>
+        <circle fill="#fff" cx="-2.5" cy="4" r="1.2" opacity={1.0 - doze}/>
       </g>
     }
   </g>

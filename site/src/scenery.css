@@ -1,8 +1,8 @@
 .sky, .earth { position: absolute; inset: 0; z-index: -1; width: 100%; height: 100%; stroke-linecap: round }
 .sky { background: linear-gradient(#0d1030, #2c2f66) }
 .star { fill: #fff6e0; animation: twinkle 6s calc(var(--place) * -0.83s) ease-in-out infinite }
-.moon { transform: translate(900px, 62px) }
-.craters { stroke: #e8d7a8; stroke-width: 8 }
+.moon { transform: translate(900px, 84px) scale(0.85) }
+.crater { fill: #f0e0b2 }
 .topsoil { fill: var(--earth) }
 
 .wall { fill: #241b2e; stroke: #2f1f1c; stroke-width: 22 }
@@ -13,7 +13,7 @@
 @keyframes twinkle { 50% { opacity: 0.25 } }
 
 @media (max-width: 700px) {
-  .moon { transform: translate(905px, 96px) scale(0.7) }
+  .moon { transform: translate(885px, 62px) scale(0.8) }
   .root { stroke-width: 2; opacity: 0.6 }
   .root.thick { stroke-width: 3.5 }
 }

@@ -43,10 +43,13 @@ pub view Sky(night_number: Int) {
       <circle r="29" cx={-@shadow_x * 3 / 4} cy="-3" fill="#000"/>
     </mask>
     <g class="moon">
-      <circle r="28" fill="#fff3cf" opacity="0.1"/>
+      <circle r="28" fill="#fff3cf" opacity="0.08"/>
+      <circle r="38" fill="#fff3cf" opacity="0.05"/>
       <g mask="url(#phase)">
         <circle r="28" fill="#fff3cf"/>
-        <path class="craters" d="M12 -9h0M-8 9h0M14 12h0M-9 -12h0"/>
+        <circle class="crater" cx="-9" cy="-8" r="7"/>
+        <circle class="crater" cx="15" cy="5" r="4"/>
+        <circle class="crater" cx="1" cy="15" r="2.5"/>
       </g>
     </g>
     <path fill="#24422f" d={grass}/>
