@@ -6,6 +6,7 @@ import ./garland { Garland }
 import ./keys { Keys }
 import ./litter { Litter }
 import ./scenery { Earth, Sky }
+import ./sheets { Sheets }
 import ./speaker { Speaker }
 import ./synth { Synth }
 
@@ -26,17 +27,26 @@ view Page() {
       <div class="burrow">
         <Earth sleepers={game.tonight.sleepers()}/>
         <Garland beads={game.beads}/>
-        <Litter night={game.tonight}/>
+        <Litter night={game.tonight} on.choose={game.show(:profile(value))}/>
         <Bedside/>
       </div>
       <div class="keyboard"><Keys/></div>
     </main>
+    <Sheets/>
     <tooltips.Tooltips/>
   </div>
 }
 
 view Tools() {
   <div class="tools">
+    <button
+      class="ghost icon"
+      aria-label="How to play"
+      data-tip="How to play"
+      on.click={game.show(:help)}
+    >
+      <Icon name={icons.circle_question_mark}/>
+    </button>
     <button
       class="ghost icon"
       aria-label="Mute"

@@ -1,6 +1,6 @@
 // The night that's being played, and the clock that moves it on.
 import storage
-import ./cast { ticks_a_second }
+import ./cast { Who, ticks_a_second }
 import ./diary { Diary }
 import ./garland { Bead, most_beads }
 import ./night { Sound }
@@ -16,6 +16,12 @@ pub var beads: List<Bead> = []
 
 // The clock waits at dusk until the player is ready.
 pub var has_begun = false
+
+pub type Sheet = profile(Who) | help
+
+pub var open_sheet: Sheet? = none
+
+pub fn show(sheet: Sheet?) { @open_sheet = sheet }
 
 live muting = storage.slot("muted", false)
 pub live is_muted = @muting.value
@@ -58,7 +64,7 @@ task watch_visibility {
 
 // A hidden tab's timers are too slow to keep a tune, so the night waits.
 task keep_time {
-  run while @has_begun and @is_in_view and not @tonight.is_won()
+  run while @has_begun and @is_in_view and @open_sheet is none and not @tonight.is_won()
 
   while not @tonight.is_won() {
     await sleep(1s / ticks_a_second)

@@ -9,6 +9,8 @@
 }
 
 .bed { position: relative; display: grid; justify-items: center; gap: 0.3rem; margin: 0; text-align: center }
+button { position: absolute; inset: 0 0 -0.3rem; width: 100%; border-radius: 1.2rem; cursor: pointer }
+button:hover { background: #ffffff0d }
 .nest { position: relative; width: min(100%, 21dvh) }
 h2 { margin: 0; font: 700 1.3rem/1.15 var(--font-heading); color: var(--cream) }
 h2 small { display: block; font-size: 0.95rem; font-style: italic; font-weight: 400; color: var(--dim) }

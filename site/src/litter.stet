@@ -1,19 +1,23 @@
 // The row of nests, with each youngster's name, mood and meter.
-import ./cast { full_drowsiness }
+import ./cast { Who, full_drowsiness }
 import ./night { Night }
 import ./portrait { Portrait }
 import ./words
 import ./youngster { Youngster }
 
-pub view Litter(night: Night) {
+pub view Litter(night: Night, on.choose: Who) {
   <ul class="litter" aria-label="The litter">
     for youngster in night.litter key youngster.who {
-      <Bed youngster={youngster} notes_so_far={night.notes_so_far()}/>
+      <Bed
+        youngster={youngster}
+        notes_so_far={night.notes_so_far()}
+        on.choose={on.choose(youngster.who)}
+      />
     }
   </ul>
 }
 
-view Bed(youngster: Youngster, notes_so_far: Int) {
+view Bed(youngster: Youngster, notes_so_far: Int, on.choose) {
   live mood = words.mood(youngster)
 
   <li id={youngster.who.name} class="bed who-{youngster.who.name} is-{@mood.name}">
@@ -25,6 +29,11 @@ view Bed(youngster: Youngster, notes_so_far: Int) {
     <h2><span>{words.name(youngster.who)}</span> <small>{words.nature(youngster.who)}</small></h2>
     <Meter youngster={youngster}/>
     <p class="mood">{@mood.label}</p>
+    <button
+      class="plain"
+      aria-label="About {words.name(youngster.who)}"
+      on.click={on.choose()}
+    ></button>
   </li>
 }
 

@@ -75,3 +75,12 @@ pub fn summary(entry: Entry) -> Text {
 
   "It took {time}. You played {played}, and they hummed {entry.notes_carried} by themselves."
 }
+
+pub table temperament(who: Who) -> Str {
+  :moss    => "Slow to learn and quick to doze. Moss hardly notices a wrong note."
+  :pip     => "Learns in a moment, and is bored in the next. Pip fidgets after five familiar steps, until something surprising happens."
+  :clover  => "Has a good ear, and loves a tune that goes where it should. Clover is among the first to sing."
+  :thimble => "Melts at a familiar step, but jumps at a strange one. A surprise sets Thimble back further than anyone."
+  :bramble => "Isn't tired, thank you. Bramble settles slowest of all, and needs a surprise after eight familiar steps."
+  :wren    => "Drops off easily enough, but never for long. Wren spends half of each nap stirring."
+}

@@ -1,0 +1,50 @@
+// The dialogs. The night waits while one is open.
+import icons { Icon }
+import widgets/dialog
+import ./game
+import ./profile { Profile }
+import ./words
+
+pub view Sheets() {
+  match game.open_sheet {
+    some(:profile(who)) => <Sheet title={words.name(who)}>
+      <Profile youngster={game.tonight.youngster(who)} night_number={game.tonight.number}/>
+    </Sheet>
+    some(:help) => <Sheet title="How to play"><Help/></Sheet>
+    none => {}
+  }
+}
+
+view Sheet(title: Str, children: view()) {
+  <dialog.Dialog class="sheet" aria-label={title} on.close={game.show(none)}>
+    <div class="heading">
+      <h2>{title}</h2>
+      <button class="ghost icon" aria-label="Close" on.click={game.show(none)}>
+        <Icon name={icons.x}/>
+      </button>
+    </div>
+    children()
+  </dialog.Dialog>
+}
+
+view Help() {
+  <ul class="help">
+    <li><b>"Play slowly. "</b>"Tap the keys, or type A S D F G or 1 to 5, about once a second."</li>
+    <li>
+      <b>"Repeat yourself. "</b>
+      "Each youngster learns which note follows which, and is soothed by the steps that it expects. The dots on a key show who it would soothe next."
+    </li>
+    <li>
+      <b>"Surprise the curious. "</b>
+      "When Pip or Bramble fidgets, play a key marked ✦. A surprise can startle the others, and wake one who's stirring."
+    </li>
+    <li>
+      <b>"Get all six asleep at once. "</b>"Naps run out, and a sleeper neither learns nor hums."
+    </li>
+    <li>
+      <b>"Then lift your hands. "</b>
+      "From the second night, the drowsy hum the steps that they've heard. By the fifth, they can do without you."
+    </li>
+  </ul>
+  <p class="aside">"Tap a youngster to see what it has learned."</p>
+}
