@@ -39,22 +39,16 @@ view Page() {
 
 view Tools() {
   <div class="tools">
-    <button
-      class="ghost icon"
-      aria-label="How to play"
-      data-tip="How to play"
-      on.click={game.show(:help)}
-    >
+    <Tool label="How to play" on.click={game.show(:help)}>
       <Icon name={icons.circle_question_mark}/>
-    </button>
-    <button
-      class="ghost icon"
-      aria-label="Mute"
-      data-tip="Mute"
-      aria-pressed={game.is_muted}
-      on.click={game.toggle_sound()}
-    >
+    </Tool>
+    <Tool label="Diary" on.click={game.show(:diary)}><Icon name={icons.book_open}/></Tool>
+    <Tool label="Mute" aria-pressed={game.is_muted} on.click={game.toggle_sound()}>
       <Icon name={if game.is_muted { icons.volume_x } else { icons.volume_2 }}/>
-    </button>
+    </Tool>
   </div>
+}
+
+view Tool(label: Str, children: view(), ...button) {
+  <button class="ghost icon" aria-label={label} data-tip={label} ...>children()</button>
 }

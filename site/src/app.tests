@@ -84,3 +84,8 @@ test "the nests and the keys fit on the screen together" {
   keys = tab.bounding_box(css(".keys"))
   expect keys.y + keys.height <= F64(height)
 }
+
+test "nothing breaks under random use" {
+  set_time_limit(120s)
+  open_night(each(1, 5)).run_random_steps(40)
+}

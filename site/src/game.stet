@@ -12,12 +12,13 @@ live saved = storage.slot("diary", Diary(), on.outside_change: start_next_night(
 
 pub var tonight = @saved.value.next_night()
 
+pub live nights_won = @saved.value.nights
 pub var beads: List<Bead> = []
 
 // The clock waits at dusk until the player is ready.
 pub var has_begun = false
 
-pub type Sheet = profile(Who) | help
+pub type Sheet = profile(Who) | help | diary
 
 pub var open_sheet: Sheet? = none
 
@@ -32,6 +33,12 @@ pub fn start_next_night() {
   @tonight = @saved.value.next_night()
   @beads = []
   @has_begun = false
+}
+
+pub fn start_new_litter() {
+  @saved.set(Diary())
+  @open_sheet = none
+  start_next_night()
 }
 
 pub fn begin() {

@@ -53,7 +53,7 @@ pub view Sky(night_number: Int) {
       </g>
     </g>
     <path fill="#24422f" d={grass}/>
-    for x in [90, 640, 1130, 1500] { <Toadstools x={x}/> }
+    for x in [720, 1130, 1330] { <Toadstools x={x}/> }
     <path fill="#24422f" d="M0 146H1600V160H0Z"/>
     <path
       class="topsoil"

@@ -2,6 +2,7 @@
 import icons { Icon }
 import widgets/dialog
 import ./game
+import ./history { History }
 import ./profile { Profile }
 import ./words
 
@@ -11,12 +12,14 @@ pub view Sheets() {
       <Profile youngster={game.tonight.youngster(who)} night_number={game.tonight.number}/>
     </Sheet>
     some(:help) => <Sheet title="How to play"><Help/></Sheet>
+    some(:diary) => <Sheet title="Diary"><History/></Sheet>
     none => {}
   }
+  <dialog.ConfirmDialog/>
 }
 
 view Sheet(title: Str, children: view()) {
-  <dialog.Dialog class="sheet" aria-label={title} on.close={game.show(none)}>
+  <dialog.Dialog class="leaflet" aria-label={title} on.close={game.show(none)}>
     <div class="heading">
       <h2>{title}</h2>
       <button class="ghost icon" aria-label="Close" on.click={game.show(none)}>
