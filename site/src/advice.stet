@@ -1,10 +1,13 @@
 // Reads the state of the burrow, and says what would help.
-import ./cast { Who }
-import ./night { Night }
+import ./cast { Who, ticks_a_second }
+import ./night { Night, phrase_gap }
 import ./singing
 import ./tune { Note, Turn }
 import ./words
 import ./youngster { Reaction, Youngster }
+
+// A night that lasts this long usually has a tune that forks too many ways to be learned.
+const getting_late = 120 * ticks_a_second
 
 // Those who would have this reaction if the note came next, without being rushed.
 pub fn who_would_be(reaction: Reaction, note: Note, night: Night) -> List<Who> {
@@ -25,14 +28,11 @@ pub fn advice(night: Night) -> Text {
     return "That's as far as they can go alone tonight. Take up the tune again."
   }
 
-  if night.last_note is none {
-    return if night.notes_so_far() == 0 and night.ticks < 30 {
-      "Hush…"
-    } else {
-      "It's gone quiet, and their drowsiness is wearing off. Play on."
-    }
+  if night.rest > phrase_gap {
+    return "It's gone quiet, and their drowsiness is wearing off. Play on."
   }
 
+  if night.notes_so_far() == 0 { return "Hush…" }
   if night.solo > 0 {
     return "They're carrying the tune. Listen, or play a key to take it back."
   }
@@ -55,6 +55,10 @@ fn about_fidgeting(night: Night) -> Text? {
 }
 
 fn about_progress(night: Night) -> Text {
+  if night.ticks >= getting_late {
+    return "It's getting late. A simple tune is easier to follow, such as {words.suggested_tune}."
+  }
+
   awake = those(night, youngster => youngster.is_awake())
   singers =
     those(night, youngster => youngster.is_drowsy() and singing.has_voice(youngster, night.number))

@@ -1,5 +1,6 @@
 import test_tabs { css, open_tab, wait }
 import ./driving { SilentSpeaker, open_night, type_tune }
+import ./helpers
 import ./speaker { Speaker }
 
 with test_tabs, Speaker = SilentSpeaker {}
@@ -14,7 +15,7 @@ test "the advice follows a first night" {
   tab.press("d")
   tab.press("s")
   expect tab.texts(said) == ["Slower! A lullaby wants about one note a second."]
-  wait(4s)
+  wait(4100ms)
   expect tab.texts(said) == ["It's gone quiet, and their drowsiness is wearing off. Play on."]
   type_tune(tab, "gfdsa".repeat(7))
   expect tab.texts(said) == ["Pip and Bramble are fidgeting. Play a key marked ✦ for a surprise."]
@@ -70,4 +71,22 @@ test "a star marks each key that would end the fidgeting, and sleepers have no d
   expect tab.count(css(".dot")) == 0
   type_tune(tab, "s")
   expect tab.texts(css(".murmur")) == ["ooh!", "ooh!"] and tab.count(css(".spark")) == 0
+}
+
+test "a night that drags on is told to try a simpler tune" {
+  var night = helpers.first_night()
+  helpers.play_to_the_end(edit night, [:do, :re, :mi, :re, :do, :la, :do, :mi, :do])
+  expect not night.is_won()
+  expect advice(night).starts_with("It's getting late.")
+}
+
+test "nobody is told to play on as the litter waits to open a new phrase" {
+  var night = Night(5, helpers.blank_memories)
+
+  // Nothing has ever followed la, so the litter has to wait for that phrase to end.
+  helpers.play_slowly(edit night, [:mi, :sol, :mi, :sol, :la])
+  while night.notes_carried == 0 {
+    expect night.ticks < 100 and not advice(night).contains("quiet")
+    _ = night.tick()
+  }
 }

@@ -9,7 +9,7 @@ import ./youngster { Youngster, beat }
 const shortest_gap = 4
 
 // A silence of this length ends the phrase.
-const phrase_gap = 4 * ticks_a_second
+pub const phrase_gap = 4 * ticks_a_second
 
 // The litter waits this long for the player's next note before it carries on alone.
 const polite_wait = 2 * ticks_a_second
