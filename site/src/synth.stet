@@ -19,7 +19,7 @@ table voice(who: Who) -> Voice {
   :pip     => Voice { octave: 2.0, warmth: 0.3, quiver: 12.0, lateness: 0.0, volume: 0.08 }
   :clover  => Voice { octave: 1.0, warmth: 0.5, quiver: 20.0, lateness: 0.01, volume: 0.13 }
   :thimble => Voice { octave: 2.0, warmth: 0.05, quiver: 28.0, lateness: 0.05, volume: 0.07 }
-  :bramble => Voice { octave: 0.5, warmth: 0.75, quiver: 9.0, lateness: 0.03, volume: 0.15 }
+  :bramble => Voice { octave: 1.0, warmth: 0.95, quiver: 9.0, lateness: 0.03, volume: 0.15 }
   :wren    => Voice { octave: 2.0, warmth: 0.15, quiver: 16.0, lateness: 0.02, volume: 0.08 }
 }
 
