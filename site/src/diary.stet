@@ -3,13 +3,20 @@ import json { Json }
 import ./cast { ticks_a_second }
 import ./memory { Memory }
 import ./night { Night }
+import ./tune { Step }
 
 pub data Entry is Json { seconds: Size, notes_played: Size, notes_carried: Size }
 
 pub type Diary { pub readonly nights: List<Entry>, memories: [Memory; 6] }
 pub Diary is Json
 
-pub fn Diary.new() -> Diary { Diary { nights: [], memories: [Memory(); 6] } }
+pub fn Diary.new() -> Diary {
+  claim every memory in result.memories {
+    every step: Step { not memory.has_heard(step) }
+  }
+
+  Diary { nights: [], memories: [Memory(); 6] }
+}
 
 pub fn Diary.next_night(self) -> Night {
   claim result.number == @nights.size + 1

@@ -1,5 +1,5 @@
 // One night in the burrow, from the first note until all six are asleep.
-import ./cast { Points, Who, ticks_a_second }
+import ./cast { Points, Who, full_drowsiness, ticks_a_second }
 import ./memory { Memory }
 import ./singing
 import ./tune { Note, Step, Turn }
@@ -47,7 +47,7 @@ pub type Night {
 
 pub fn Night.new(number: NightNumber, memories: [Memory; 6]) -> Night {
   claim every place, youngster in result.litter {
-    youngster.is_awake() and youngster.memory == memories[place]
+    youngster.is_awake() and not youngster.caught_last_note and youngster.memory == memories[place]
   }
 
   litter = Who.all.map(who => Youngster(who, memories[Int(who)], drowsiness_at_dusk(who, number)))
@@ -92,6 +92,21 @@ spec fn learned_fairly(sound: Sound?, before: Night, after: Night) -> Bool {
           and before.youngster(who).caught_last_note
       }
     }
+  }
+}
+
+// Each youngster who's awake hears the note, and whether it gets drowsier depends on nobody else.
+// It does if it expected the step, unless it's fidgeting, when it does if it didn't.
+spec fn soothed_fairly(turn: Turn, before: Night, after: Night) -> Bool {
+  every who: Who {
+    listener = before.youngster(who)
+    after.youngster(who).caught_last_note == listener.is_awake()
+      and if listener.is_awake() and listener.drowsiness < full_drowsiness {
+        (after.youngster(who).drowsiness > listener.drowsiness)
+          == (not turn.is_rushed
+            and listener.step_heard(turn) is some(step)
+            and listener.memory.expects(step) != listener.is_fidgeting())
+      }
   }
 }
 
@@ -154,6 +169,7 @@ fn Night.carry_on(edit self) -> Sound? {
 // Everyone hears the note. It's the player's unless a youngster leads it.
 fn Night.sound(edit self, turn: Turn, lead: Who? = none) -> Sound {
   proved require if lead is some(who) { @youngster(who).can_hum(turn) }
+  claim result.turn == turn and soothed_fairly(turn, old self, self)
 
   voices = Who.all.filter(who => who == lead or singing.joins_in(@youngster(who), turn, @number))
   for edit youngster in @litter {

@@ -79,6 +79,13 @@ pub fn Youngster.hear(edit self, turn: Turn) {
   }
 
   claim if old @is_asleep() { @memory == old @memory }
+  claim @caught_last_note == old @is_awake()
+
+  // No note breaks deep sleep, and an unhurried step that a sleeper expects never wakes it.
+  claim if old @is_asleep() and not old @is_sleeping_lightly() { identical(self, old self) }
+  claim if not turn.is_rushed and turn.step() is some(step) and (old @memory).expects(step) {
+    @is_asleep() == old @is_asleep()
+  }
 
   // Only a step that it expects can soothe it, unless it's fidgeting, when only one that it doesn't
   // can.
@@ -150,6 +157,9 @@ pub fn Youngster.tick(edit self, is_silent: Bool) {
   claim @memory == old @memory
   claim if @caught_last_note { old @caught_last_note and old @is_awake() }
   claim if old @is_awake() and @is_asleep() { old @drowsiness == full_drowsiness }
+
+  // It never drops off in the middle of a note.
+  claim if old @hum is some(hum) and hum.ticks_left > 1 { @is_awake() }
 
   if @hum is some(hum) and hum.ticks_left > 1 {
     @hum = Hum { ..hum, ticks_left: hum.ticks_left - 1 }
