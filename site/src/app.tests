@@ -89,3 +89,21 @@ test "nothing breaks under random use" {
   set_time_limit(120s)
   open_night(each(1, 5)).run_random_steps(40)
 }
+
+test "a sleeper's meter runs down with its nap, and it wakes drowsy" {
+  tab = open_tab("/")
+  var at = 0
+  while tab.texts(css("#wren .mood")) != ["fast asleep"] {
+    expect at < 50
+    type_tune(tab, ["g", "f", "d", "s", "a"][at % 5])
+    at += 1
+  }
+
+  // Wren dropped off 0.8 seconds ago, for a nap of 24.
+  wait(5200ms)
+  expect meters(tab)[5] == "75" and tab.name_of(css("#wren .meter")) == "Sleep left"
+  wait(12s)
+  expect meters(tab)[5] == "25" and tab.texts(css("#wren .mood")) == ["stirring"]
+  wait(6s)
+  expect tab.texts(css("#wren .mood")) == ["drowsy"]
+}

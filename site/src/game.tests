@@ -97,3 +97,21 @@ test "the nights go on when nothing can be saved" {
   tab.click("On to night 6")
   expect tab.texts(css(".tally")) == ["Night 6 · 0 of 6 asleep"]
 }
+
+test "a tab that's left behind follows the one that wins the night" {
+  idle = open_night(5)
+  open_tab("/").click("Just listen")
+  wait(2m)
+  expect idle.texts(css(".tally")) == ["Night 6 · 0 of 6 asleep"]
+}
+
+test "the crickets are heard once all six sleep, unless the page is muted" {
+  (is_silenced, chirps) = each((false, 7), (true, 0))
+  tab = open_night(5)
+  if is_silenced { tab.click("Mute") }
+  tab.click("Just listen")
+  wait(20s)
+  expect Speaker.chirp.calls.is_empty()
+  wait(2m)
+  expect Speaker.chirp.calls.size == chirps and Speaker.hum.calls.is_empty() == is_silenced
+}

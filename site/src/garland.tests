@@ -10,6 +10,7 @@ test "the garland has the latest notes in order, with the higher ones higher" {
   expect tab.texts(css(".bead")) == ["do", "la", "mi"] and tab.count(css(".sung")) == 0
   [low, high, middle] = tab.bounding_boxes(css(".bead"))[..] else panic("three were played")
   expect high.y < middle.y < low.y
+  expect low.x < high.x < middle.x
 }
 
 test "the oldest beads drop off" {

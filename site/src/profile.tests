@@ -38,3 +38,13 @@ test "the night and the keys wait while a dialog is open" {
   wait(3s)
   expect meters(tab) != before
 }
+
+test "an arrow points at the note that comes second" {
+  tab = open_tab("/")
+  type_tune(tab, "ad")
+  tab.click("About Pip")
+
+  // Mi is at the top of the ring, and do is at the bottom.
+  tip = tab.bounding_box(css(".arrow .tip"))
+  expect tip.y < tab.bounding_box(css(".chart text", text: "re")).y
+}

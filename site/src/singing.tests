@@ -130,3 +130,11 @@ test "over many nights, nobody hums asleep, or hums a step that it slept through
 
   expect notes_hummed > 0
 }
+
+test "a note from the player gives them their breath back" {
+  var night = dusk_of(2)
+  play_slowly(edit night, lullaby + lullaby + lullaby)
+  expect listen(edit night, ticks: 50).size == 4 and night.is_out_of_breath()
+  _ = night.play(:mi)
+  expect listen(edit night, ticks: 100).size == 4
+}
