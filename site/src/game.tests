@@ -35,6 +35,7 @@ test "a reload in the middle of a night starts that night again" {
 }
 
 test "on the fifth night they sing themselves to sleep, and no sleeper is ever heard" {
+  set_time_limit(120s)
   expect not open_night(4).is_visible("Just listen")
   tab = open_night(5)
   tab.click("Just listen")

@@ -135,6 +135,11 @@ pub fn Night.tick(edit self) -> Sound? {
 
   claim learned_fairly(result, old self, self)
 
+  // Only a long silence lets the next note off making a step from the latest one.
+  claim if result is none {
+    @last_note == old @last_note or (@last_note is none and @rest >= phrase_gap)
+  }
+
   if @is_won() { return none }
   @ticks += 1
   @rest += 1
