@@ -19,8 +19,10 @@ pub fn Diary.new() -> Diary {
 }
 
 pub fn Diary.next_night(self) -> Night {
-  claim result.number == @nights.size + 1
-  claim every place, youngster in result.litter { youngster.memory == @memories[place] }
+  claim result.number == @nights.size + 1 and result.last_note is none
+  claim every place, youngster in result.litter {
+    youngster.is_awake() and not youngster.caught_last_note and youngster.memory == @memories[place]
+  }
 
   Night(@nights.size + 1, @memories)
 }

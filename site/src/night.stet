@@ -1,6 +1,7 @@
 // One night in the burrow, from the first note until all six are asleep.
 import ./cast { Points, Who, full_drowsiness, ticks_a_second }
 import ./memory { Memory }
+import ./promises { followed_fairly, is_fair, learned_fairly, soothed_fairly }
 import ./singing
 import ./tune { Note, Step, Turn }
 import ./youngster { Youngster, beat }
@@ -46,6 +47,7 @@ pub type Night {
   claim every place, youngster in @litter { Int(youngster.who) == place }
 
 pub fn Night.new(number: NightNumber, memories: [Memory; 6]) -> Night {
+  claim result.last_note is none
   claim every place, youngster in result.litter {
     youngster.is_awake() and not youngster.caught_last_note and youngster.memory == memories[place]
   }
@@ -69,52 +71,14 @@ pub fn Night.is_won(self) -> Bool {
   @litter.all(youngster => youngster.is_asleep())
 }
 
-// A sound is fair if it follows the latest note, and if each voice in it is awake and had already
-// heard that step.
-spec fn is_fair(sound: Sound, before: Night, after: Night) -> Bool {
-  sound.turn.from == before.last_note
-    and after.last_note == sound.turn.note
-    and every who in sound.voices {
-      after.youngster(who).is_awake()
-        and if sound.turn.step() is some(step) { before.youngster(who).memory.has_heard(step) }
-    }
-}
-
-// Whatever is new to a youngster is the step that has just sounded, and it was awake to hear it.
-spec fn learned_fairly(sound: Sound?, before: Night, after: Night) -> Bool {
-  every who: Who {
-    every step: Step {
-      if after.youngster(who).memory.has_heard(step)
-          and not before.youngster(who).memory.has_heard(step) {
-        sound is some(heard)
-          and heard.turn.step() == step
-          and before.youngster(who).is_awake()
-          and before.youngster(who).caught_last_note
-      }
-    }
-  }
-}
-
-// Each youngster who's awake hears the note, and whether it gets drowsier depends on nobody else.
-// It does if it expected the step, unless it's fidgeting, when it does if it didn't.
-spec fn soothed_fairly(turn: Turn, before: Night, after: Night) -> Bool {
-  every who: Who {
-    listener = before.youngster(who)
-    after.youngster(who).caught_last_note == listener.is_awake()
-      and if listener.is_awake() and listener.drowsiness < full_drowsiness {
-        (after.youngster(who).drowsiness > listener.drowsiness)
-          == (not turn.is_rushed
-            and listener.step_heard(turn) is some(step)
-            and listener.memory.expects(step) != listener.is_fidgeting())
-      }
-  }
-}
-
 // Once the night is won, the keys make no sound, and nothing can wake the litter.
 pub fn Night.play(edit self, note: Note) -> Sound? {
   claim (result is none) == old @is_won()
   claim if old @is_won() { identical(self, old self) }
-  claim if result is some(sound) { sound.turn.note == note and is_fair(sound, old self, self) }
+  claim if result is some(sound) { sound.is_played and sound.turn.note == note }
+  claim if result is some(sound) { is_fair(sound, old self, self) }
+  claim if result is some(sound) { soothed_fairly(sound.turn, old self, self) }
+  claim followed_fairly(result, old self, self)
   claim learned_fairly(result, old self, self)
 
   if @is_won() { return none }
@@ -129,10 +93,10 @@ pub fn Night.play(edit self, note: Note) -> Sound? {
 // Returns the note that the litter begins to hum by itself at this tick, if it does.
 pub fn Night.tick(edit self) -> Sound? {
   claim if old @is_won() { result is none and identical(self, old self) }
-  claim if result is some(sound) {
-    not sound.voices.is_empty() and is_fair(sound, old self, self)
-  }
-
+  claim if result is some(sound) { not sound.is_played and not sound.voices.is_empty() }
+  claim if result is some(sound) { is_fair(sound, old self, self) }
+  claim if result is some(sound) { soothed_fairly(sound.turn, old self, self) }
+  claim followed_fairly(result, old self, self)
   claim learned_fairly(result, old self, self)
 
   // Only a long silence lets the next note off making a step from the latest one.
@@ -144,7 +108,7 @@ pub fn Night.tick(edit self) -> Sound? {
   @ticks += 1
   @rest += 1
   is_silent = @rest >= phrase_gap
-  for edit youngster in @litter { youngster.tick(is_silent) }
+  @let_time_pass(is_silent)
 
   // The end of a phrase takes a tick of its own, and the next phrase can open at the one after.
   if is_silent and @last_note is not none {
@@ -155,15 +119,33 @@ pub fn Night.tick(edit self) -> Sound? {
   @carry_on()
 }
 
+fn Night.let_time_pass(edit self, is_silent: Bool) {
+  claim @last_note == old @last_note and @rest == old @rest
+  claim every who: Who {
+    (was, now) = ((old self).youngster(who), @youngster(who))
+    now.memory == was.memory
+      and now.caught_last_note == (was.caught_last_note and now.is_awake())
+      and (if now.is_awake() { was.nap_left <= 1 })
+      and (if was.nap_left == 1 { now.is_awake() })
+      and (if was.is_awake() { not now.is_sleeping_lightly() })
+  }
+
+  claim every who: Who {
+    (was, now) = ((old self).youngster(who), @youngster(who))
+    if was.is_awake() and was.drowsiness < full_drowsiness {
+      now.is_awake()
+        and now.is_fidgeting() == was.is_fidgeting()
+        and now.drowsiness <= was.drowsiness
+        and (is_silent or now.drowsiness == was.drowsiness)
+    }
+  }
+
+  for edit youngster in @litter { youngster.tick(is_silent) }
+}
+
 pub fn Night.is_out_of_breath(self) -> Bool { breath(@number) is some(most) and @solo >= most }
 
 fn Night.carry_on(edit self) -> Sound? {
-  claim if result is some(sound) {
-    not sound.voices.is_empty() and is_fair(sound, old self, self)
-  }
-
-  claim learned_fairly(result, old self, self)
-
   if @is_out_of_breath() or @rest < (if @solo > 0 { beat } else { polite_wait }) { return none }
   lead = try singing.choose_lead(@litter, @last_note, @number)
   @notes_carried += 1
@@ -174,7 +156,24 @@ fn Night.carry_on(edit self) -> Sound? {
 // Everyone hears the note. It's the player's unless a youngster leads it.
 fn Night.sound(edit self, turn: Turn, lead: Who? = none) -> Sound {
   proved require if lead is some(who) { @youngster(who).can_hum(turn) }
-  claim result.turn == turn and soothed_fairly(turn, old self, self)
+  claim result.turn == turn and result.is_played == (lead is none) and @last_note == turn.note
+  claim if lead is some(who) { result.voices.has(who) }
+  claim every who in result.voices { (old self).youngster(who).can_hum(turn) }
+  claim every who: Who {
+    (was, now) = ((old self).youngster(who), @youngster(who))
+    now.caught_last_note == was.is_awake()
+      and if not was.is_sleeping_lightly() { now.nap_left == was.nap_left }
+  }
+
+  claim every who: Who {
+    was = (old self).youngster(who)
+    every step: Step {
+      @youngster(who).memory.has_heard(step)
+        == (was.memory.has_heard(step) or (was.caught_last_note and turn.step() == step))
+    }
+  }
+
+  claim soothed_fairly(turn, old self, self)
 
   voices = Who.all.filter(who => who == lead or singing.joins_in(@youngster(who), turn, @number))
   for edit youngster in @litter {

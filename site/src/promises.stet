@@ -1,0 +1,65 @@
+// What a night promises about each note and each tick, in the words that its claims use. Each of
+// these compares the burrow before and after, and `sound` is the note that came between, if any.
+import ./cast { Who, full_drowsiness }
+import ./night { Night, Sound }
+import ./tune { Step, Turn }
+import ./youngster { Youngster }
+
+// A sound is fair if it follows the latest note, and if each voice in it is awake and had already
+// heard that step.
+pub spec fn is_fair(sound: Sound, before: Night, after: Night) -> Bool {
+  sound.turn.from == before.last_note
+    and after.last_note == sound.turn.note
+    and every who in sound.voices {
+      was_awake_for(sound, before.youngster(who), after.youngster(who))
+        and if sound.turn.step() is some(step) { before.youngster(who).memory.has_heard(step) }
+    }
+}
+
+// Someone whom a note wakes was asleep for it. The litter's own notes come at the end of a tick, so
+// someone whose nap runs out at that tick is just in time.
+pub spec fn was_awake_for(sound: Sound, before: Youngster, after: Youngster) -> Bool {
+  after.is_awake() and (before.is_awake() or (not sound.is_played and before.nap_left == 1))
+}
+
+// `caught_last_note` means that a youngster was awake for the latest note, and has been ever since.
+pub spec fn followed_fairly(sound: Sound?, before: Night, after: Night) -> Bool {
+  every who: Who {
+    (was, now) = (before.youngster(who), after.youngster(who))
+    now.caught_last_note == match sound {
+      some(made) => was_awake_for(made, was, now)
+      none => was.caught_last_note and now.is_awake()
+    }
+  }
+}
+
+// A youngster forgets nothing, and learns the step that has just sounded if it was awake for both
+// of its notes.
+pub spec fn learned_fairly(sound: Sound?, before: Night, after: Night) -> Bool {
+  every who: Who {
+    (was, now) = (before.youngster(who), after.youngster(who))
+    every step: Step {
+      now.memory.has_heard(step)
+        == (was.memory.has_heard(step)
+          or (sound is some(made)
+            and made.turn.step() == step
+            and was.caught_last_note
+            and was_awake_for(made, was, now)))
+    }
+  }
+}
+
+// Whether a wakeful youngster gets drowsier depends on nobody else. It does if it expected the
+// step, unless it's fidgeting, when it does if it didn't.
+pub spec fn soothed_fairly(turn: Turn, before: Night, after: Night) -> Bool {
+  every who: Who {
+    was = before.youngster(who)
+    if was.is_awake() and was.drowsiness < full_drowsiness {
+      (after.youngster(who).drowsiness > was.drowsiness)
+        == (not turn.is_rushed
+          and was.caught_last_note
+          and turn.step() is some(step)
+          and was.memory.expects(step) != was.is_fidgeting())
+    }
+  }
+}
