@@ -1,7 +1,10 @@
 // One night in the burrow, from the first note until all six are asleep.
 import ./cast { Points, Who, full_drowsiness, ticks_a_second }
 import ./memory { Memory }
-import ./promises { followed_fairly, is_fair, learned_fairly, soothed_fairly }
+import ./promises {
+  followed_fairly, is_fair, is_soothed_only_by_steps, is_taken_alone, learned_fairly,
+  soothed_fairly,
+}
 import ./singing
 import ./tune { Note, Step, Turn }
 import ./youngster { Youngster, beat }
@@ -80,6 +83,8 @@ pub fn Night.play(edit self, note: Note) -> Sound? {
   claim if result is some(sound) { soothed_fairly(sound.turn, old self, self) }
   claim followed_fairly(result, old self, self)
   claim learned_fairly(result, old self, self)
+  claim is_soothed_only_by_steps(result, old self, self)
+  claim is_taken_alone(result, :instant, old self, self)
 
   if @is_won() { return none }
 
@@ -98,6 +103,10 @@ pub fn Night.tick(edit self) -> Sound? {
   claim if result is some(sound) { soothed_fairly(sound.turn, old self, self) }
   claim followed_fairly(result, old self, self)
   claim learned_fairly(result, old self, self)
+  claim is_soothed_only_by_steps(result, old self, self)
+  claim if not old @is_won() {
+    is_taken_alone(result, :tick(old @rest + 1 >= phrase_gap), old self, self)
+  }
 
   // Only a long silence lets the next note off making a step from the latest one.
   claim if result is none {
@@ -121,6 +130,8 @@ pub fn Night.tick(edit self) -> Sound? {
 
 fn Night.let_time_pass(edit self, is_silent: Bool) {
   claim @last_note == old @last_note and @rest == old @rest
+  claim is_soothed_only_by_steps(none, old self, self)
+  claim is_taken_alone(none, :tick(is_silent), old self, self)
   claim every who: Who {
     (was, now) = ((old self).youngster(who), @youngster(who))
     now.memory == was.memory
@@ -174,14 +185,22 @@ fn Night.sound(edit self, turn: Turn, lead: Who? = none) -> Sound {
   }
 
   claim soothed_fairly(turn, old self, self)
+  claim is_soothed_only_by_steps(result, old self, self)
+  claim is_taken_alone(result, :instant, old self, self)
 
   voices = Who.all.filter(who => who == lead or singing.joins_in(@youngster(who), turn, @number))
-  for edit youngster in @litter {
-    if voices.has(youngster.who) { youngster.start_humming(turn) }
-    youngster.hear(turn)
-  }
+  sound = Sound { turn, is_played: lead is none, voices }
+  for edit youngster in @litter { take_part(edit youngster, sound) }
 
   @last_note = turn.note
   @rest = 0
-  Sound { turn, is_played: lead is none, voices }
+  sound
+}
+
+fn take_part(edit youngster: Youngster, sound: Sound) {
+  proved require if sound.voices.has(youngster.who) { youngster.can_hum(sound.turn) }
+  claim youngster == promises.left_alone(old youngster, :instant, sound)
+
+  if sound.voices.has(youngster.who) { youngster.start_humming(sound.turn) }
+  youngster.hear(sound.turn)
 }

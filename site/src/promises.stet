@@ -63,3 +63,35 @@ pub spec fn soothed_fairly(turn: Turn, before: Night, after: Night) -> Bool {
     }
   }
 }
+
+// Time alone never soothes. Nobody gets drowsier but by a step that it was awake for, and nobody
+// drops off who wasn't already as drowsy as can be.
+pub spec fn is_soothed_only_by_steps(sound: Sound?, before: Night, after: Night) -> Bool {
+  every who: Who {
+    (was, now) = (before.youngster(who), after.youngster(who))
+    (if now.is_asleep() { was.drowsiness == full_drowsiness })
+      and if now.drowsiness > was.drowsiness {
+        sound is some(made) and made.turn.from is not none and was.caught_last_note
+      }
+  }
+}
+
+// The time that passes in one call.
+pub type Time = instant | tick(is_silent: Bool)
+
+// Each youngster ends up just as it would have if it had been alone in the burrow, with the same
+// time passing and the same note to hear, once. So nobody else's memory or mood comes into it.
+pub spec fn is_taken_alone(sound: Sound?, time: Time, before: Night, after: Night) -> Bool {
+  every who: Who {
+    after.youngster(who) == left_alone(before.youngster(who), time, sound)
+  }
+}
+
+pub spec fn left_alone(youngster: Youngster, time: Time, sound: Sound?) -> Youngster {
+  var alone = youngster
+  if time is :tick(is_silent) { alone.tick(is_silent) }
+  made = sound else return alone
+  if made.voices.has(alone.who) and alone.can_hum(made.turn) { alone.start_humming(made.turn) }
+  alone.hear(made.turn)
+  alone
+}

@@ -33,6 +33,8 @@ pub type Youngster {
 }
   // A sleeper is silent, and isn't following the tune.
   claim if @is_asleep() { @hum is none and not @caught_last_note }
+  // Nobody sleeps without having been soothed all the way.
+  claim if @is_asleep() { @drowsiness == full_drowsiness }
   // It never hums a step that it hasn't heard.
   claim if @hum is some(hum) and hum.turn.step() is some(step) { @memory.has_heard(step) }
 
@@ -42,7 +44,11 @@ pub fn Youngster.new(who: Who, memory: Memory, drowsiness: Points) -> Youngster 
 
 pub fn Youngster.is_asleep(self) -> Bool { @nap_left > 0 }
 
-pub fn Youngster.is_awake(self) -> Bool { @nap_left == 0 }
+pub fn Youngster.is_awake(self) -> Bool {
+  claim result != @is_asleep()
+
+  @nap_left == 0
+}
 
 pub fn Youngster.is_sleeping_lightly(self) -> Bool {
   0 < @nap_left <= @who.light_sleep * ticks_a_second
@@ -51,6 +57,8 @@ pub fn Youngster.is_sleeping_lightly(self) -> Bool {
 pub fn Youngster.is_drowsy(self) -> Bool { @is_awake() and @drowsiness >= drowsy_from }
 
 pub fn Youngster.is_fidgeting(self) -> Bool {
+  claim if result { @who.is_curious() and @boredom > 0 }
+
   @is_awake() and @who.patience is some(patience) and @boredom >= patience
 }
 
@@ -107,6 +115,8 @@ pub fn Youngster.hear(edit self, turn: Turn) {
 }
 
 fn Youngster.feel(edit self, reaction: Reaction) {
+  proved require @is_awake()
+
   change = match reaction {
     :soothed => @who.comfort
     :delighted => delight
@@ -155,6 +165,9 @@ pub fn Youngster.start_humming(edit self, turn: Turn) {
 // In a silent burrow, drowsiness slowly wears off.
 pub fn Youngster.tick(edit self, is_silent: Bool) {
   claim @memory == old @memory
+
+  // Time alone never soothes.
+  claim @drowsiness <= old @drowsiness
   claim if @caught_last_note { old @caught_last_note and old @is_awake() }
   claim if old @is_awake() and @is_asleep() { old @drowsiness == full_drowsiness }
 
@@ -180,7 +193,7 @@ pub fn Youngster.tick(edit self, is_silent: Bool) {
 }
 
 fn Youngster.nod_off(edit self) {
-  proved require @hum is none
+  proved require @hum is none and @drowsiness == full_drowsiness
 
   @nap_left = @who.nap_ticks()
   @boredom = 0
