@@ -8,6 +8,12 @@ import ./tune { Step }
 pub data Entry is Json { seconds: Size, notes_played: Size, notes_carried: Size }
 
 pub type Diary { pub readonly nights: List<Entry>, memories: [Memory; 6] }
+  // No night is ever lost or rewritten, and the memories only change along with a new one.
+  claim every method {
+    identical(self, old self)
+      or (@nights.size == old @nights.size + 1 and @nights[..@nights.size - 1] == old @nights)
+  }
+
 pub Diary is Json
 
 pub fn Diary.new() -> Diary {

@@ -25,7 +25,11 @@ pub fn Memory.strength(self, step: Step) -> Strength { @strengths[Int(step.from)
 
 pub fn Memory.has_heard(self, step: Step) -> Bool { @strength(step) > 0 }
 
-pub fn Memory.expects(self, step: Step) -> Bool { @strength(step) >= expected_strength }
+pub fn Memory.expects(self, step: Step) -> Bool {
+  claim if result { @has_heard(step) }
+
+  @strength(step) >= expected_strength
+}
 
 // A step only surprises someone who was waiting for a different one.
 pub fn Memory.is_surprised_by(self, step: Step) -> Bool {

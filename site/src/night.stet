@@ -2,8 +2,8 @@
 import ./cast { Points, Who, full_drowsiness, ticks_a_second }
 import ./memory { Memory }
 import ./promises {
-  followed_fairly, is_fair, is_soothed_only_by_steps, is_taken_alone, learned_fairly,
-  soothed_fairly,
+  followed_fairly, hummed_fairly, is_fair, is_soothed_only_by_steps, is_taken_alone, learned_fairly,
+  slept_fairly, soothed_fairly,
 }
 import ./singing
 import ./tune { Note, Step, Turn }
@@ -48,6 +48,10 @@ pub type Night {
   // Each of the six is here once, in its own place.
   claim @litter.size == 6
   claim every place, youngster in @litter { Int(youngster.who) == place }
+  // Nothing undoes a win.
+  claim every pub method {
+    if old @is_won() { identical(self, old self) }
+  }
 
 pub fn Night.new(number: NightNumber, memories: [Memory; 6]) -> Night {
   claim result.last_note is none
@@ -85,6 +89,16 @@ pub fn Night.play(edit self, note: Note) -> Sound? {
   claim learned_fairly(result, old self, self)
   claim is_soothed_only_by_steps(result, old self, self)
   claim is_taken_alone(result, :instant, old self, self)
+  claim hummed_fairly(result, 0, old self, self)
+  claim slept_fairly(result, 0, old self, self)
+
+  // A note is only rushed if it comes too soon after the player's last.
+  claim if result is some(sound) {
+    @rest == 0 and if sound.turn.is_rushed { old @rest < shortest_gap and old @notes_played > 0 }
+  }
+
+  // No note wins the night, so the page need only look for a win after a tick.
+  claim @is_won() == old @is_won()
 
   if @is_won() { return none }
 
@@ -107,6 +121,11 @@ pub fn Night.tick(edit self) -> Sound? {
   claim if not old @is_won() {
     is_taken_alone(result, :tick(old @rest + 1 >= phrase_gap), old self, self)
   }
+
+  claim if not old @is_won() { hummed_fairly(result, 1, old self, self) }
+  claim if not old @is_won() { slept_fairly(result, 1, old self, self) }
+  claim if result is some(sound) { not sound.turn.is_rushed and @rest == 0 }
+  claim if result is none and not old @is_won() { @rest == old @rest + 1 }
 
   // Only a long silence lets the next note off making a step from the latest one.
   claim if result is none {
@@ -132,6 +151,7 @@ fn Night.let_time_pass(edit self, is_silent: Bool) {
   claim @last_note == old @last_note and @rest == old @rest
   claim is_soothed_only_by_steps(none, old self, self)
   claim is_taken_alone(none, :tick(is_silent), old self, self)
+  claim hummed_fairly(none, 1, old self, self) and slept_fairly(none, 1, old self, self)
   claim every who: Who {
     (was, now) = ((old self).youngster(who), @youngster(who))
     now.memory == was.memory
@@ -167,7 +187,8 @@ fn Night.carry_on(edit self) -> Sound? {
 // Everyone hears the note. It's the player's unless a youngster leads it.
 fn Night.sound(edit self, turn: Turn, lead: Who? = none) -> Sound {
   proved require if lead is some(who) { @youngster(who).can_hum(turn) }
-  claim result.turn == turn and result.is_played == (lead is none) and @last_note == turn.note
+  claim result.turn == turn and result.is_played == (lead is none)
+  claim @last_note == turn.note and @rest == 0
   claim if lead is some(who) { result.voices.has(who) }
   claim every who in result.voices { (old self).youngster(who).can_hum(turn) }
   claim every who: Who {
@@ -187,6 +208,7 @@ fn Night.sound(edit self, turn: Turn, lead: Who? = none) -> Sound {
   claim soothed_fairly(turn, old self, self)
   claim is_soothed_only_by_steps(result, old self, self)
   claim is_taken_alone(result, :instant, old self, self)
+  claim hummed_fairly(result, 0, old self, self) and slept_fairly(result, 0, old self, self)
 
   voices = Who.all.filter(who => who == lead or singing.joins_in(@youngster(who), turn, @number))
   sound = Sound { turn, is_played: lead is none, voices }
@@ -200,6 +222,14 @@ fn Night.sound(edit self, turn: Turn, lead: Who? = none) -> Sound {
 fn take_part(edit youngster: Youngster, sound: Sound) {
   proved require if sound.voices.has(youngster.who) { youngster.can_hum(sound.turn) }
   claim youngster == promises.left_alone(old youngster, :instant, sound)
+  claim promises.is_soothed_fairly(sound.turn, old youngster, youngster)
+  claim youngster.caught_last_note == old youngster.is_awake()
+  claim if not old youngster.is_sleeping_lightly() { youngster.nap_left == old youngster.nap_left }
+  claim every step: Step {
+    youngster.memory.has_heard(step)
+      == (old youngster.memory.has_heard(step)
+        or (old youngster.caught_last_note and sound.turn.step() == step))
+  }
 
   if sound.voices.has(youngster.who) { youngster.start_humming(sound.turn) }
   youngster.hear(sound.turn)

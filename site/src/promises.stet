@@ -1,9 +1,9 @@
 // What a night promises about each note and each tick, in the words that its claims use. Each of
 // these compares the burrow before and after, and `sound` is the note that came between, if any.
-import ./cast { Who, full_drowsiness }
+import ./cast { Who, full_drowsiness, ticks_a_second }
 import ./night { Night, Sound }
 import ./tune { Step, Turn }
-import ./youngster { Youngster }
+import ./youngster { Hum, Youngster, beat }
 
 // A sound is fair if it follows the latest note, and if each voice in it is awake and had already
 // heard that step.
@@ -53,14 +53,17 @@ pub spec fn learned_fairly(sound: Sound?, before: Night, after: Night) -> Bool {
 // step, unless it's fidgeting, when it does if it didn't.
 pub spec fn soothed_fairly(turn: Turn, before: Night, after: Night) -> Bool {
   every who: Who {
-    was = before.youngster(who)
-    if was.is_awake() and was.drowsiness < full_drowsiness {
-      (after.youngster(who).drowsiness > was.drowsiness)
-        == (not turn.is_rushed
-          and was.caught_last_note
-          and turn.step() is some(step)
-          and was.memory.expects(step) != was.is_fidgeting())
-    }
+    is_soothed_fairly(turn, before.youngster(who), after.youngster(who))
+  }
+}
+
+pub spec fn is_soothed_fairly(turn: Turn, was: Youngster, now: Youngster) -> Bool {
+  if was.is_awake() and was.drowsiness < full_drowsiness {
+    (now.drowsiness > was.drowsiness)
+      == (not turn.is_rushed
+        and was.caught_last_note
+        and turn.step() is some(step)
+        and was.memory.expects(step) != was.is_fidgeting())
   }
 }
 
@@ -94,4 +97,37 @@ pub spec fn left_alone(youngster: Youngster, time: Time, sound: Sound?) -> Young
   if made.voices.has(alone.who) and alone.can_hum(made.turn) { alone.start_humming(made.turn) }
   alone.hear(made.turn)
   alone
+}
+
+// Each voice hums for a whole beat, and is awake throughout. Nobody else begins to hum.
+pub spec fn hummed_fairly(sound: Sound?, ticks: Int, before: Night, after: Night) -> Bool {
+  every who: Who {
+    (was, now) = (before.youngster(who), after.youngster(who))
+    if sound is some(made) and made.voices.has(who) {
+      now.is_awake() and now.hum == Hum { turn: made.turn, ticks_left: beat }
+    } else if was.hum is some(hum) and hum.ticks_left > ticks {
+      now.is_awake()
+        and now.hum is some(rest)
+        and rest.turn == hum.turn
+        and rest.ticks_left == hum.ticks_left - ticks
+    } else {
+      now.hum is none
+    }
+  }
+}
+
+// A nap runs down with the time. Only a note cuts it short, only in light sleep, and never an
+// unhurried step that the sleeper expects.
+pub spec fn slept_fairly(sound: Sound?, ticks: Int, before: Night, after: Night) -> Bool {
+  every who: Who {
+    was = before.youngster(who)
+    nap_left = was.nap_left - ticks
+    if was.is_asleep() and after.youngster(who).nap_left != nap_left {
+      nap_left <= who.light_sleep * ticks_a_second
+        and after.youngster(who).is_awake()
+        and sound is some(made)
+        and (made.turn.is_rushed
+          or (made.turn.step() is some(step) and not was.memory.expects(step)))
+    }
+  }
 }

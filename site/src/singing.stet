@@ -26,6 +26,7 @@ fn best_way_on(youngster: Youngster, from: Note) -> Int {
 pub fn choose_lead(litter: [Youngster], from: Note?, night_number: Int) -> Lead? {
   claim if result is some(lead) {
     lead.turn.from == from
+      and not lead.turn.is_rushed
       and any singer in litter { singer.who == lead.who and singer.can_hum(lead.turn) }
   }
 

@@ -15,4 +15,9 @@ pub data Step { from: Note, to: Note }
 // A note as it reaches the listeners. It has no `from` if it opens a phrase.
 pub data Turn { from: Note?, note: Note, is_rushed: Bool = false }
 
-pub fn Turn.step(self) -> Step? { Step { from: try @from, to: @note } }
+pub fn Turn.step(self) -> Step? {
+  claim (result is none) == (@from is none)
+  claim if result is some(step) { @from == step.from and @note == step.to }
+
+  Step { from: try @from, to: @note }
+}

@@ -35,6 +35,7 @@ pub type Youngster {
   claim if @is_asleep() { @hum is none and not @caught_last_note }
   // Nobody sleeps without having been soothed all the way.
   claim if @is_asleep() { @drowsiness == full_drowsiness }
+  claim if @hum is some(hum) { hum.ticks_left > 0 }
   // It never hums a step that it hasn't heard.
   claim if @hum is some(hum) and hum.turn.step() is some(step) { @memory.has_heard(step) }
 
