@@ -1,16 +1,46 @@
 import icons { Icon }
 import widgets/tooltips
 import ./bedside { Bedside }
+import ./diary { Diary }
 import ./game
 import ./garland { Garland }
 import ./keys { Keys }
 import ./litter { Litter }
+import ./memory { Memory }
+import ./night { Night }
 import ./scenery { Earth, Sky }
 import ./sheets { Sheets }
 import ./speaker { Speaker }
 import ./synth { Synth }
+import ./youngster { Youngster }
 
 with Speaker = Synth {}
+
+// These claims cover every handler, action and task, including any that's added later.
+
+// A hum only reaches the speaker as a voice that the rules chose.
+claim before Speaker.hum(who, note) {
+  any Night.play(_, _) returned some(sound) { sound.voices.has(who) and sound.turn.note == note }
+    or any Night.tick(_) returned some(sound) { sound.voices.has(who) and sound.turn.note == note }
+}
+
+claim never uses Speaker.hum except [speaker.sound_out]
+claim never uses Speaker.chime except [speaker.sound_out]
+claim never uses speaker.sound_out except [game.perform]
+claim never uses game.perform except [game.play, game.tick]
+
+// No note is played and no time passes without being performed.
+claim never uses Night.play except [game.play]
+claim never uses Night.tick except [game.tick]
+
+// A youngster comes from the diary, and then only a note or a tick changes it. So the claims of
+// those three tell the whole story.
+claim never uses Night.new except [Diary.next_night]
+claim never uses Youngster.new except [Night.new]
+claim never uses Youngster.hear except [Night.play, Night.tick]
+claim never uses Youngster.start_humming except [Night.play, Night.tick]
+claim never uses Youngster.tick except [Night.tick]
+claim never uses Memory.learn except [Youngster.hear]
 
 view Page() {
   // A finger only counts as permission to make sound once it's lifted.

@@ -3,7 +3,7 @@ import storage
 import ./cast { Who, ticks_a_second }
 import ./diary { Diary }
 import ./garland { Bead, most_beads }
-import ./night { Sound }
+import ./night { Night, Sound }
 import ./speaker { Speaker }
 import ./tune { Note }
 
@@ -47,17 +47,35 @@ pub fn begin() {
 }
 
 pub fn play(note: Note) {
+  claim Night.play.calls.size == 1 and perform.calls.size == 1
+  claim before Night.play(_, played) { played == note }
+  claim before perform(made) { last Night.play returned chosen and chosen == made }
+
   begin()
   perform(@tonight.play(note))
 }
 
+fn tick() {
+  claim Night.tick.calls.size == 1 and perform.calls.size == 1
+  claim before perform(made) { last Night.tick returned chosen and chosen == made }
+
+  perform(@tonight.tick())
+}
+
 fn perform(made: Sound?) {
+  // Each voice is that of a youngster who's on the screen now, awake and humming that note.
+  proved require if made is some(sound) {
+    every who in sound.voices {
+      @tonight.youngster(who).is_awake() and @tonight.youngster(who).hum?.turn == sound.turn
+    }
+  }
+
+  claim before speaker.sound_out(sound) { made == sound and not speaker.sound_out called }
+
   sound = made else return
   @beads.push(Bead { place: @tonight.notes_so_far(), sound })
   if @beads.size > most_beads { _ = @beads.remove(0) }
-  if @is_muted { return }
-  if sound.is_played { Speaker.chime(sound.turn.note) }
-  for who in sound.voices { Speaker.hum(who, sound.turn.note) }
+  if not @is_muted { speaker.sound_out(sound) }
 }
 
 var is_in_view = Window.is_visible()
@@ -75,7 +93,7 @@ task keep_time {
 
   while not @tonight.is_won() {
     await sleep(1s / ticks_a_second)
-    perform(@tonight.tick())
+    tick()
   }
 
   won = copy @tonight

@@ -1,5 +1,6 @@
 // Everything that the page can be heard to do. The tests listen in here.
 import ./cast { Who }
+import ./night { Sound }
 import ./tune { Note }
 
 pub port Speaker {
@@ -8,4 +9,15 @@ pub port Speaker {
   chime(note: Note)
   hum(who: Who, note: Note)
   chirp()
+}
+
+// The music box plays the player's notes, and each voice hums once.
+pub fn sound_out(sound: Sound) {
+  claim Speaker.chime.calls.map(call => call.args.note)
+    == if sound.is_played { [sound.turn.note] } else { [] }
+  claim Speaker.hum.calls.map(call => call.args.who) == sound.voices
+  claim before Speaker.hum(who, note) { sound.voices.has(who) and note == sound.turn.note }
+
+  if sound.is_played { Speaker.chime(sound.turn.note) }
+  for who in sound.voices { Speaker.hum(who, sound.turn.note) }
 }
