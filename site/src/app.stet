@@ -1,4 +1,5 @@
 import icons { Icon }
+import widgets/dialog
 import widgets/tooltips
 import ./bedside { Bedside }
 import ./diary { Diary }
@@ -10,6 +11,7 @@ import ./memory { Memory }
 import ./night { Night }
 import ./scenery { Earth, Sky }
 import ./sheets { Sheets }
+import ./shelf
 import ./speaker { Speaker }
 import ./synth { Synth }
 import ./youngster { Youngster }
@@ -41,6 +43,12 @@ claim never uses Youngster.hear except [Night.play, Night.tick]
 claim never uses Youngster.start_humming except [Night.play, Night.tick]
 claim never uses Youngster.tick except [Night.tick]
 claim never uses Memory.learn except [Youngster.hear]
+
+// The saved diary only changes by a night that's won, or by a new litter that's confirmed. The
+// Mute button saves too, but it can't reach the diary's slot.
+claim never uses Storage.set except [shelf.record, shelf.erase, game.toggle_sound]
+claim before shelf.record(night) { night.is_won() }
+claim before shelf.erase() { dialog.confirm returned true }
 
 view Page() {
   // A finger only counts as permission to make sound once it's lifted.

@@ -34,17 +34,21 @@ pub fn meters(tab: BrowserTab) -> List<Text> {
   )
 }
 
-// Opens the page at dusk, with every earlier night already won.
-pub fn open_night(number: Int) -> BrowserTab {
+// The diary at dusk, with every earlier night already won.
+pub fn diary_before(number: Int, tune: [Note] = lullaby) -> Diary {
   var diary = Diary()
   for _ in 1..number {
     var night = diary.next_night()
-    play_to_the_end(edit night, lullaby)
+    play_to_the_end(edit night, tune)
     diary.record(night)
   }
 
+  diary
+}
+
+pub fn open_night(number: Int) -> BrowserTab {
   tab = open_blank_tab()
-  tab.store(:local, "diary", json.encode(diary))
+  tab.store(:local, "diary", json.encode(diary_before(number)))
   tab.visit("/")
   tab
 }

@@ -1,18 +1,15 @@
 // The night that's being played, and the clock that moves it on.
 import storage
 import ./cast { Who, ticks_a_second }
-import ./diary { Diary }
 import ./garland { Bead, most_beads }
 import ./night { Night, Sound }
+import ./shelf
 import ./speaker { Speaker }
 import ./tune { Note }
 
-// If another tab finishes a night, this one moves on to the next as well.
-live saved = storage.slot("diary", Diary(), on.outside_change: start_next_night())
+pub var tonight = shelf.latest.next_night()
 
-pub var tonight = @saved.value.next_night()
-
-pub live nights_won = @saved.value.nights
+pub live nights_won = shelf.latest.nights
 pub var beads: List<Bead> = []
 
 // The clock waits at dusk until the player is ready.
@@ -30,13 +27,13 @@ pub live is_muted = @muting.value
 pub fn toggle_sound() { @muting.set(not @is_muted) }
 
 pub fn start_next_night() {
-  @tonight = @saved.value.next_night()
+  @tonight = shelf.latest.next_night()
   @beads = []
   @has_begun = false
 }
 
 pub fn start_new_litter() {
-  @saved.set(Diary())
+  shelf.erase()
   @open_sheet = none
   start_next_night()
 }
@@ -96,8 +93,7 @@ task keep_time {
     tick()
   }
 
-  won = copy @tonight
-  @saved.change(it => it.record(won))
+  shelf.record(@tonight)
 }
 
 // Once the burrow is quiet, the crickets outside can be heard for a little while.

@@ -1,0 +1,51 @@
+import json
+import test_tabs { BrowserTab, becomes_true, css, wait }
+import ./driving { SilentSpeaker, diary_before, open_night, type_tune }
+import ./speaker { Speaker }
+
+with test_tabs, Speaker = SilentSpeaker {}
+
+fn saved_in(tab: BrowserTab) -> Diary {
+  json.decode<Diary>(tab.stored(:local, "diary") else panic("nothing is saved"))
+}
+
+fn listen_until_won(tab: BrowserTab) {
+  tab.click("Just listen")
+  expect becomes_true(2m, () => tab.is_disabled("do"))
+}
+
+test "a won night is saved just as the rules left it, after just the voices that they chose" {
+  var diary = diary_before(5), night = diary.next_night(), hums = List<Text>()
+  while not night.is_won() {
+    sound = night.tick() else continue
+    for who in sound.voices { hums.push("{who.name} {sound.turn.note.name}") }
+  }
+
+  diary.record(night)
+  tab = open_night(5)
+  listen_until_won(tab)
+  expect Speaker.hum.calls.map(call => "{call.args.who.name} {call.args.note.name}") == hums
+  expect saved_in(tab) == diary and diary.nights.size == 5
+}
+
+test "an unfinished night, muting and a declined new litter leave the diary as it was" {
+  tab = open_night(3)
+  type_tune(tab, "agagsf")
+  tab.click("Mute")
+  tab.click("Diary")
+  tab.click("Start again with a new litter")
+  if each(true, false) { tab.press("escape") } else { tab.click("Keep this litter") }
+  tab.hide()
+  wait(1m)
+  tab.show()
+  tab.reload()
+  expect saved_in(tab) == diary_before(3)
+}
+
+test "a confirmed new litter is saved with nothing learned" {
+  tab = open_night(3)
+  tab.click("Diary")
+  tab.click("Start again with a new litter")
+  tab.click("Start again")
+  expect saved_in(tab) == Diary()
+}
