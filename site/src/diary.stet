@@ -26,6 +26,7 @@ pub fn Diary.new() -> Diary {
 
 pub fn Diary.next_night(self) -> Night {
   claim result.number == @nights.size + 1 and result.last_note is none
+  claim result.memories_at_dusk == @memories
   claim every place, youngster in result.litter {
     youngster.is_awake() and not youngster.caught_last_note and youngster.memory == @memories[place]
   }
@@ -41,9 +42,11 @@ pub fn entry_for(night: Night) -> Entry {
   }
 }
 
-// A night only counts if it's won, and only once, even if two tabs have played it.
+// A night only counts if it's won, and only once, even if two tabs have played it. It also has to
+// have begun with this diary's memories, since a tab that was frozen may still have an old litter.
 pub fn Diary.record(edit self, night: Night) {
   spec counts = night.number == old @nights.size + 1
+    and night.memories_at_dusk == old @memories
     and every youngster in night.litter { youngster.is_asleep() }
   claim if not counts { identical(self, old self) }
   claim if counts { @nights == old @nights + [entry_for(night)] }
@@ -51,7 +54,8 @@ pub fn Diary.record(edit self, night: Night) {
     every place, youngster in night.litter { @memories[place] == youngster.memory }
   }
 
-  if not night.is_won() or night.number != @nights.size + 1 { return }
+  is_next = night.number == @nights.size + 1 and night.memories_at_dusk == @memories
+  if not is_next or not night.is_won() { return }
   @nights.push(entry_for(night))
   for place, youngster in night.litter { @memories[place] = youngster.memory }
 }

@@ -93,10 +93,12 @@ test "a diary that can't be read gives a new litter" {
 test "the nights go on when nothing can be saved" {
   tab = open_night(5)
   tab.set_storage_full(true)
-  tab.click("Just listen")
-  expect becomes_true(2m, () => tab.is_disabled("do"))
-  tab.click("On to night 6")
-  expect tab.texts(css(".tally")) == ["Night 6 · 0 of 6 asleep"]
+  for next in [6, 7] {
+    tab.click("Just listen")
+    expect becomes_true(2m, () => tab.is_disabled("do"))
+    tab.click("On to night {next}")
+    expect tab.texts(css(".tally")) == ["Night {next} · 0 of 6 asleep"]
+  }
 }
 
 test "a tab that's left behind follows the one that wins the night" {

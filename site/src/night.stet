@@ -35,6 +35,8 @@ pub table breath(number: NightNumber) -> Int? {
 pub type Night {
   pub readonly number: NightNumber,
   pub readonly litter: List<Youngster>,
+  // What they knew when the night began, by which a diary can tell that it's one of its own.
+  pub readonly memories_at_dusk: [Memory; 6],
   // The latest note of the phrase, from which the next one will make a step.
   pub readonly last_note: Note? = none,
   pub readonly ticks: Size = 0,
@@ -48,19 +50,20 @@ pub type Night {
   // Each of the six is here once, in its own place.
   claim @litter.size == 6
   claim every place, youngster in @litter { Int(youngster.who) == place }
+  claim every method { @number == old @number and @memories_at_dusk == old @memories_at_dusk }
   // Nothing undoes a win.
   claim every pub method {
     if old @is_won() { identical(self, old self) }
   }
 
 pub fn Night.new(number: NightNumber, memories: [Memory; 6]) -> Night {
-  claim result.last_note is none
+  claim result.last_note is none and result.memories_at_dusk == memories
   claim every place, youngster in result.litter {
     youngster.is_awake() and not youngster.caught_last_note and youngster.memory == memories[place]
   }
 
   litter = Who.all.map(who => Youngster(who, memories[Int(who)], drowsiness_at_dusk(who, number)))
-  Night { number, litter }
+  Night { number, litter, memories_at_dusk: memories }
 }
 
 // Bedtime becomes a habit over the first five nights.

@@ -49,3 +49,14 @@ test "a confirmed new litter is saved with nothing learned" {
   tab.click("Start again")
   expect saved_in(tab) == Diary()
 }
+
+// A tab that's frozen misses what the others save.
+test "a tab that missed a new litter doesn't give it the old one's memories" {
+  tab = open_night(5)
+  newer = each(Diary(), diary_before(5, [:la, :do]))
+  tab.store(:local, "diary", json.encode(newer), is_heard: false)
+  tab.click("Just listen")
+  wait(2m)
+  expect saved_in(tab) == newer
+  expect tab.texts(css(".tally")) == ["Night {newer.nights.size + 1} · 0 of 6 asleep"]
+}
