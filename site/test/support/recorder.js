@@ -1,0 +1,105 @@
+// Runs in the page, before its own script. It swaps the loudspeaker for a tape, and the clock for
+// one that only moves in step with that tape. So what's recorded is what Chromium would have
+// played, and it's the same however slow the machine is.
+globalThis.recorder = (() => {
+  // At this rate, a step is a whole number of the blocks that Web Audio works in.
+  const sampleRate = 32000, stepMs = 100, tapeSeconds = 120
+
+  const realTimeout = setTimeout.bind(globalThis)
+  const settle = () => new Promise(resolve => realTimeout(resolve))
+  const timers = new Map(), startDate = Date.now()
+  let nowMs = 0, lastTimer = 0
+  performance.now = () => nowMs
+  Date.now = () => startDate + nowMs
+  globalThis.clearTimeout = id => timers.delete(id)
+  globalThis.setTimeout = (run, ms = 0) => {
+    timers.set(++lastTimer, { run, dueMs: nowMs + ms })
+    return lastTimer
+  }
+
+  // As in the strictest browsers, there's no sound until the page asks for it to resume.
+  let tape = null, isResumed = false, rendering = null, tapeMs = 0
+  globalThis.AudioContext = class extends OfflineAudioContext {
+    constructor() {
+      if (tape) throw new Error("the page made a second AudioContext")
+      super(2, tapeSeconds * sampleRate, sampleRate)
+      tape = this
+    }
+
+    get state() { return isResumed ? "running" : "suspended" }
+    async resume() { isResumed = true }
+  }
+
+  function roll() {
+    if (rendering) OfflineAudioContext.prototype.resume.call(tape)
+    else rendering = tape.startRendering()
+  }
+
+  async function recordStep() {
+    tapeMs += stepMs
+    if (!isResumed) return
+    const paused = tape.suspend(tapeMs / 1000)
+    roll()
+    await paused
+  }
+
+  async function advanceClock() {
+    nowMs += stepMs
+    for (const [id, timer] of [...timers]) {
+      if (timer.dueMs <= nowMs && timers.delete(id)) timer.run()
+    }
+
+    await settle()
+  }
+
+  function toBase64(samples) {
+    return new Promise(resolve => {
+      const reader = new FileReader()
+      reader.onload = () => resolve(reader.result.split(",")[1])
+      reader.readAsDataURL(new Blob([samples]))
+    })
+  }
+
+  return {
+    async untilDrawn() {
+      for (let tries = 0; !document.querySelector(".keys"); tries += 1) {
+        if (tries > 10_000) throw new Error("the page wasn't drawn")
+        await settle()
+      }
+    },
+
+    async click(label) {
+      [...document.querySelectorAll("button")]
+        .find(button => (button.ariaLabel ?? button.textContent) === label)
+        .click()
+      await settle()
+    },
+
+    texts: selector => [...document.querySelectorAll(selector)].map(found => found.textContent),
+
+    // The seconds of tape so far.
+    time: () => tapeMs / 1000,
+
+    async wait(seconds) {
+      for (let step = 0; step < Math.round(seconds * 1000 / stepMs); step += 1) {
+        await recordStep()
+        await advanceClock()
+      }
+    },
+
+    // Goes on recording while the page's clock stands still, so that no new note begins.
+    async ringOut(seconds) {
+      for (let step = 0; step < Math.round(seconds * 1000 / stepMs); step += 1) await recordStep()
+    },
+
+    // Ends the recording, and gives the two channels.
+    async finish() {
+      const length = tapeMs * sampleRate / 1000
+      if (isResumed) roll()
+      const buffer = await rendering
+      const channels = [0, 1].map(channel =>
+        buffer?.getChannelData(channel).slice(0, length) ?? new Float32Array(length))
+      return { sampleRate, channels: await Promise.all(channels.map(toBase64)) }
+    },
+  }
+})()
