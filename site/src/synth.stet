@@ -71,8 +71,10 @@ action resume() {
 
 fn build_room() -> Room {
   context = AudioContext()
-  input = GainNode(context)
-  limiter = DynamicsCompressorNode(context, threshold: -12, ratio: 6)
+
+  // The limiter makes quiet sounds louder, which the input allows for.
+  input = GainNode(context, gain: 0.6)
+  limiter = DynamicsCompressorNode(context, threshold: -9, knee: 0, ratio: 20, attack: 0.001)
   echo = ConvolverNode(context, buffer: fading_noise(context))
   echo_volume = GainNode(context, gain: 0.45)
   input.connect(limiter)

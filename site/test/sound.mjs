@@ -71,3 +71,14 @@ test("a muted page is silent until it's unmuted", async () => {
   assertBetween(0, tape.cut(0, 5).peak(), silence, "the muted peak")
   assertBetween(0.02, tape.cut(5).level(), 0.3, "the level afterward")
 })
+
+test("hammering every key doesn't overload the loudspeaker", async () => {
+  const tape = await record(dusk(1), async page => {
+    for (let round = 0; round < 20; round += 1) {
+      for (const note of notes) await page.click(note)
+      await page.wait(0.1)
+    }
+  })
+
+  assertBetween(0.3, tape.peak(), 1, "the peak")
+})
