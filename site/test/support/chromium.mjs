@@ -79,7 +79,7 @@ export async function startBrowser(siteFolder) {
         const expression = `recorder.${method}(...${JSON.stringify(args)})`
         const { result, exceptionDetails } = await send(
           "Runtime.evaluate", { expression, awaitPromise: true, returnByValue: true }, sessionId)
-        if (exceptionDetails) throw new Error(`${expression}: ${result.description}`)
+        if (exceptionDetails) throw new Error(`${expression}: ${result.description ?? exceptionDetails.text}`)
         return result.value
       },
     })

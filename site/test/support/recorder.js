@@ -37,6 +37,7 @@ globalThis.recorder = (() => {
 
   async function recordStep() {
     tapeMs += stepMs
+    if (tapeMs >= tapeSeconds * 1000) throw new Error("the tape has run out")
     if (!isResumed) return
     const paused = tape.suspend(tapeMs / 1000)
     roll()
@@ -76,6 +77,8 @@ globalThis.recorder = (() => {
     },
 
     texts: selector => [...document.querySelectorAll(selector)].map(found => found.textContent),
+
+    attribute: (selector, name) => document.querySelector(selector).getAttribute(name),
 
     // The seconds of tape so far.
     time: () => tapeMs / 1000,
