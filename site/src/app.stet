@@ -35,8 +35,8 @@ claim never uses game.perform except [game.play, game.tick]
 claim never uses Night.play except [game.play]
 claim never uses Night.tick except [game.tick]
 
-// A youngster comes from the diary, and then only a note or a tick changes it. So the claims of
-// those three tell the whole story.
+// A youngster comes from the diary, and only hears, hums and dozes by way of a note or a tick. So
+// nothing goes around the claims of those three.
 claim never uses Night.new except [Diary.next_night]
 claim never uses Youngster.new except [Night.new]
 claim never uses Youngster.hear except [Night.play, Night.tick]

@@ -38,6 +38,12 @@ pub type Youngster {
   claim if @hum is some(hum) { hum.ticks_left > 0 }
   // It never hums a step that it hasn't heard.
   claim if @hum is some(hum) and hum.turn.step() is some(step) { @memory.has_heard(step) }
+  // Nothing but a note teaches it, soothes it or lets it pick up the tune.
+  claim every pub method except [hear] {
+    @memory == old @memory
+      and @drowsiness <= old @drowsiness
+      and (old @caught_last_note or not @caught_last_note)
+  }
 
 pub fn Youngster.new(who: Who, memory: Memory, drowsiness: Points) -> Youngster {
   Youngster { who, memory, drowsiness }
@@ -165,10 +171,9 @@ pub fn Youngster.start_humming(edit self, turn: Turn) {
 
 // In a silent burrow, drowsiness slowly wears off.
 pub fn Youngster.tick(edit self, is_silent: Bool) {
-  claim @memory == old @memory
+  // Time alone never teaches or soothes.
+  claim @memory == old @memory and @drowsiness <= old @drowsiness
 
-  // Time alone never soothes.
-  claim @drowsiness <= old @drowsiness
   claim if @caught_last_note { old @caught_last_note and old @is_awake() }
   claim if old @is_awake() and @is_asleep() { old @drowsiness == full_drowsiness }
 
