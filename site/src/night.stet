@@ -50,7 +50,9 @@ pub type Night {
   // Each of the six is here once, in its own place.
   claim @litter.size == 6
   claim every place, youngster in @litter { Int(youngster.who) == place }
-  claim every method { @number == old @number and @memories_at_dusk == old @memories_at_dusk }
+  claim every method {
+    @number == old @number and @memories_at_dusk == old @memories_at_dusk
+  }
   // Nothing undoes a win.
   claim every pub method {
     if old @is_won() { identical(self, old self) }
