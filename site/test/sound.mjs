@@ -137,12 +137,12 @@ for (const who of litter) {
   })
 }
 
+// They half remember the other steps, or they'd have no surprise to sing to the curious.
+const upTheScale = (_, from, to) => to === notes[(notes.indexOf(from) + 1) % 5] ? 100 : 10
+
 test("a night that they sing alone is in tune, and ends in silence and crickets", async () => {
   const sung = []
   let wonAt = 0
-
-  // They half remember the other steps, or they'd have no surprise to sing to the curious.
-  const upTheScale = (_, from, to) => to === notes[(notes.indexOf(from) + 1) % 5] ? 100 : 10
   const tape = await record(dusk(5, upTheScale), async page => {
     await page.click("Just listen")
     await page.wait(2)
@@ -172,4 +172,17 @@ test("a night that they sing alone is in tune, and ends in silence and crickets"
   assertBetween(3000, night.cut(1.5, 1.8).pitch(), 6000, "the pitch of the crickets")
   assertBetween(0.005, night.cut(1.5).peak(), 0.05, "the crickets' peak")
   assertBetween(0, night.cut(11).peak(), silence, "the peak once the crickets have stopped")
+})
+
+test("six sleepers aren't heard to hum when suspended sound comes back", async () => {
+  const tape = await record(dusk(5, upTheScale), async page => {
+    await page.click("Just listen")
+    await page.suspendSound()
+    await page.wait(60)
+    assert.deepEqual(await page.texts(".tally"), ["Night 5 · 6 of 6 asleep"])
+    await page.tapBackground()
+    await page.wait(2)
+  })
+
+  assertBetween(0, tape.peak(), silence, "the peak")
 })

@@ -35,10 +35,11 @@ globalThis.recorder = (() => {
     else rendering = tape.startRendering()
   }
 
+  // The tape stands still while sound is suspended, as the browser's own audio clock does.
   async function recordStep() {
+    if (!isResumed) return
     tapeMs += stepMs
     if (tapeMs >= tapeSeconds * 1000) throw new Error("the tape has run out")
-    if (!isResumed) return
     const paused = tape.suspend(tapeMs / 1000)
     roll()
     await paused
@@ -73,6 +74,15 @@ globalThis.recorder = (() => {
       [...document.querySelectorAll("button")]
         .find(button => (button.ariaLabel ?? button.textContent) === label)
         .click()
+      await settle()
+    },
+
+    // A browser suspends sound for a phone call, or if it doesn't count a touch as a press.
+    suspendSound() { isResumed = false },
+
+    // Taps the page where there's no button, which has it ask for sound again.
+    async tapBackground() {
+      document.querySelector("h1").dispatchEvent(new PointerEvent("pointerup", { bubbles: true }))
       await settle()
     },
 
