@@ -186,3 +186,30 @@ test("six sleepers aren't heard to hum when suspended sound comes back", async (
 
   assertBetween(0, tape.peak(), silence, "the peak")
 })
+
+test("whenever sound is suspended, nothing from that time is heard later", async () => {
+  const stretches = []
+  const tape = await record(dusk(5, upTheScale), async page => {
+    await page.click("Just listen")
+
+    // Sound is on for a beat and off for up to five seconds, until the crickets have finished.
+    for (let round = 0, roundsSinceWon = 0; roundsSinceWon < 5; round += 1) {
+      const start = await page.time()
+      await page.wait(0.9)
+      const isSung = (await singersOn(page)).length > 0
+      await page.ringOut(2.4)
+      await page.suspendSound()
+      await page.wait(1 + round * 1.7 % 4)
+      await page.tapBackground()
+      stretches.push({ start, isSung, resumedAt: await page.time() })
+      await page.ringOut(0.3)
+      roundsSinceWon += (await page.texts(".goodnight")).length
+    }
+  })
+
+  assert.ok(stretches.filter(stretch => stretch.isSung).length >= 5)
+  for (const { start, isSung, resumedAt } of stretches) {
+    if (isSung) assertBetween(0.02, tape.cut(start, resumedAt).peak(), 0.5, `the hum after ${start} s`)
+    assertBetween(0, tape.cut(resumedAt, resumedAt + 0.3).peak(), silence, `the peak at ${resumedAt} s`)
+  }
+})
