@@ -36,6 +36,7 @@ pub Synth is Speaker {
     resume()
   }
 
+  // A chime comes with a press, which has just asked for sound, so it's worth waiting for that.
   fn chime(self, note: Note) {
     open = synth.room else return
 
@@ -48,15 +49,21 @@ pub Synth is Speaker {
   }
 
   fn hum(self, who: Who, note: Note) {
-    if synth.room is some(open) {
-      sing(open, voice(who), note, pan: (F64(Int(who)) - 2.5) * 0.28)
-    }
+    open = audible_room() else return
+    sing(open, voice(who), note, pan: (F64(Int(who)) - 2.5) * 0.28)
   }
 
   fn chirp(self) {
-    open = synth.room else return
+    open = audible_room() else return
     for pulse in 0..4 { strike(open, 4100.0, 0.012, 0.09, delay: F64(pulse) * 0.07) }
   }
+}
+
+// While the browser has sound suspended, its clock stands still and the night goes on. Whatever was
+// begun then would be heard all at once when sound came back, even if its singer had dropped off.
+fn audible_room() -> Room? {
+  open = try @room
+  if open.context.state == :running { open } else { none }
 }
 
 // A request that the browser doesn't allow yet is never answered, so the next one replaces it.
