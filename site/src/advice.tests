@@ -90,3 +90,12 @@ test "nobody is told to play on as the litter waits to open a new phrase" {
     _ = night.tick()
   }
 }
+
+test "a litter that can't finish by itself asks for help" {
+  // This tune never needed a stray note, so they know no surprise to sing to the curious.
+  var night = helpers.dusk_of(5, [:do, :la, :la, :la, :la])
+  helpers.pass_time(edit night, 1200)
+  expect not night.is_won() and night.youngster(:pip).is_fidgeting() and night.rest < 9
+  expect advice(night)
+    == "It's getting late, and they could use your help. Play a key to take the tune back."
+}
