@@ -1,3 +1,4 @@
+import random
 import test_tabs { css, open_tab, wait }
 import ./driving { SilentSpeaker, open_night, type_tune }
 import ./helpers
@@ -98,4 +99,20 @@ test "a litter that can't finish by itself asks for help" {
   expect not night.is_won() and night.youngster(:pip).is_fidgeting() and night.rest < 9
   expect advice(night)
     == "It's getting late, and they could use your help. Play a key to take the tune back."
+}
+
+test "from two minutes on, the advice is always to do something different" (seed: u16) {
+  remedies = ["Slower!", "Take up the tune", "Play on.", "Play a key marked ✦", "It's getting late"]
+  var rng = random.new(seed), night = Night(1 + rng.below(6), helpers.blank_memories)
+  tune = List.filled_by(2 + rng.below(5), _ => Note.all[rng.below(5)])
+  for at in 0..460 {
+    _ = night.play(tune[at % tune.size])
+
+    // For the first two minutes the keys are hammered, so that nobody sleeps.
+    for _ in 0..(if at < 400 { 3 } else { [2, 9, 9, 9, 9, 9, 30, 90][rng.below(8)] }) {
+      _ = night.tick()
+      if night.ticks < 1200 or night.is_won() { continue }
+      expect remedies.any(remedy => advice(night).contains(remedy))
+    }
+  }
 }
