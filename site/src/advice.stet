@@ -33,6 +33,10 @@ pub fn advice(night: Night) -> Text {
   }
 
   if night.notes_so_far() == 0 { return "Hush…" }
+  if night.solo > 0 and night.ticks >= getting_late {
+    return "It's getting late, and they could use your help. Play a key to take the tune back."
+  }
+
   if night.solo > 0 {
     return "They're carrying the tune. Listen, or play a key to take it back."
   }
