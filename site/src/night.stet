@@ -53,6 +53,12 @@ pub type Night {
   claim every method {
     @number == old @number and @memories_at_dusk == old @memories_at_dusk
   }
+  // Only `play` counts a played note, and only `tick` changes anything without one. So no other
+  // method can change the burrow, and get round what those two promise.
+  claim every pub method except [play] { @notes_played == old @notes_played }
+  claim every pub method except [tick] {
+    @notes_played > old @notes_played or identical(self, old self)
+  }
   // Nothing undoes a win.
   claim every pub method {
     if old @is_won() { identical(self, old self) }
