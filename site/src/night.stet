@@ -138,9 +138,11 @@ pub fn Night.tick(edit self) -> Sound? {
   claim if result is some(sound) { not sound.turn.is_rushed and @rest == 0 }
   claim if result is none and not old @is_won() { @rest == old @rest + 1 }
 
-  // Only a long silence lets the next note off making a step from the latest one.
+  // Only four seconds of silence let the next note off making a step from the latest one. The
+  // figure is written out, since a shorter `phrase_gap` would let them hum any note after any
+  // other.
   claim if result is none {
-    @last_note == old @last_note or (@last_note is none and @rest >= phrase_gap)
+    @last_note == old @last_note or (@last_note is none and @rest >= 4 * ticks_a_second)
   }
 
   if @is_won() { return none }

@@ -2,17 +2,22 @@
 // these compares the burrow before and after, and `sound` is the note that came between, if any.
 import ./cast { Who, full_drowsiness, ticks_a_second }
 import ./night { Night, Sound }
-import ./tune { Step, Turn }
+import ./tune { Note, Step, Turn }
 import ./youngster { Hum, Youngster, beat }
 
 // A sound is fair if it follows the latest note, and if each voice in it is awake and had already
-// heard that step.
+// heard that step. A note that opens a phrase has to begin a step that its singers had heard.
 pub spec fn is_fair(sound: Sound, before: Night, after: Night) -> Bool {
   sound.turn.from == before.last_note
     and after.last_note == sound.turn.note
     and every who in sound.voices {
       was_awake_for(sound, before.youngster(who), after.youngster(who))
-        and if sound.turn.step() is some(step) { before.youngster(who).memory.has_heard(step) }
+        and match sound.turn.step() {
+          some(step) => before.youngster(who).memory.has_heard(step)
+          none => any to: Note {
+            before.youngster(who).memory.has_heard(Step { from: sound.turn.note, to })
+          }
+        }
     }
 }
 

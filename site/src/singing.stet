@@ -14,9 +14,7 @@ pub fn joins_in(youngster: Youngster, turn: Turn, night_number: Int) -> Bool {
 }
 
 fn can_lead(youngster: Youngster, turn: Turn, night_number: Int) -> Bool {
-  // A phrase only opens on a note that the singer knows a way on from.
-  knows_a_way_on = turn.from is not none or best_way_on(youngster, turn.note) > 0
-  has_voice(youngster, night_number) and youngster.can_hum(turn) and knows_a_way_on
+  has_voice(youngster, night_number) and youngster.can_hum(turn)
 }
 
 fn best_way_on(youngster: Youngster, from: Note) -> Int {

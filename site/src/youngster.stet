@@ -1,7 +1,7 @@
 // One youngster: how it takes a note, when it may hum, and how it falls asleep and wakes.
 import ./cast { Points, Who, full_drowsiness, ticks_a_second }
 import ./memory { Memory }
-import ./tune { Step, Turn }
+import ./tune { Note, Step, Turn }
 
 pub const drowsy_from = 400
 
@@ -154,8 +154,13 @@ fn Youngster.wake(edit self, drowsiness: Points, reaction: Reaction?) {
 
 // One that's about to nod off starts no new note, so that it can finish the one that it's on.
 pub fn Youngster.can_hum(self, turn: Turn) -> Bool {
-  if turn.step() is some(step) and not @memory.has_heard(step) { return false }
-  @is_drowsy() and @drowsiness < full_drowsiness
+  is_known = match turn.step() {
+    some(step) => @memory.has_heard(step)
+    // A phrase only opens on a note that the singer knows a way on from.
+    none => Note.all.any(to => @memory.has_heard(Step { from: turn.note, to }))
+  }
+
+  is_known and @is_drowsy() and @drowsiness < full_drowsiness
 }
 
 // It joins in with someone else's note only if it saw that note coming, and is glad of it.

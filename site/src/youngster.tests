@@ -1,5 +1,3 @@
-import ./tune { Note }
-
 const familiar = Turn { from: :mi, note: :sol }
 const surprise = Turn { from: :mi, note: :do }
 
