@@ -27,6 +27,7 @@ claim before Speaker.hum(who, note) {
 }
 
 claim never uses Speaker.hum except [speaker.sound_out]
+claim never uses synth.throat except [Speaker.hum]
 claim never uses Speaker.chime except [speaker.sound_out]
 claim never uses speaker.sound_out except [game.perform]
 claim never uses game.perform except [game.play, game.tick]
@@ -45,7 +46,7 @@ claim never uses Youngster.tick except [Night.tick]
 claim never uses Memory.learn except [Youngster.hear]
 
 // The saved diary only changes by a night that's won, or by a new litter that's confirmed. The
-// Mute button saves too, but it can't reach the diary's slot.
+// Mute button saves too, and that its slot has a different key is only tested.
 claim never uses Storage.set except [shelf.record, shelf.erase, game.toggle_sound]
 claim before shelf.record(night) { night.is_won() }
 claim before shelf.erase() { dialog.confirm returned true }

@@ -9,6 +9,10 @@ live saved = storage.slot("diary", Diary(), on.outside_change: game.start_next_n
 
 pub live latest = @saved.value
 
-pub fn record(night: Night) { @saved.change(it => it.record(night)) }
+pub fn record(night: Night) {
+  claim Diary.record(night: night) called
+
+  @saved.change(it => it.record(night))
+}
 
 pub fn erase() { @saved.set(Diary()) }
