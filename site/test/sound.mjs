@@ -209,7 +209,8 @@ test("whenever sound is suspended, nothing from that time is heard later", async
 
   assert.ok(stretches.filter(stretch => stretch.isSung).length >= 5)
   for (const { start, isSung, resumedAt } of stretches) {
-    if (isSung) assertBetween(0.02, tape.cut(start, resumedAt).peak(), 0.5, `the hum after ${start} s`)
-    assertBetween(0, tape.cut(resumedAt, resumedAt + 0.3).peak(), silence, `the peak at ${resumedAt} s`)
+    const [before, afterward] = [tape.cut(start, resumedAt), tape.cut(resumedAt, resumedAt + 0.3)]
+    if (isSung) assertBetween(0.02, before.peak(), 0.5, `the hum after ${start} s`)
+    assertBetween(0, afterward.peak(), silence, `the peak at ${resumedAt} s`)
   }
 })
