@@ -1,5 +1,5 @@
 import random
-import test_tabs { css, open_tab, wait }
+import test_tabs { BrowserTab, css, open_tab, wait }
 import ./driving { SilentSpeaker, open_night, type_tune }
 import ./helpers
 import ./speaker { Speaker }
@@ -7,6 +7,9 @@ import ./speaker { Speaker }
 with test_tabs, Speaker = SilentSpeaker {}
 
 const said = css(".bedside p")
+const learning = "They're learning. Keep repeating a few notes, such as mi, sol, mi, re, do."
+const quicker = "A little quicker! A lullaby wants about one note a second."
+const gone_quiet = "It's gone quiet, and their drowsiness is wearing off. Play on."
 
 test "the advice follows a first night" {
   tab = open_tab("/")
@@ -36,8 +39,7 @@ test "a surprise wakes a stirring sleeper, as the advice warns" {
   expect tab.texts(css("#thimble .mood")) == ["fast asleep"]
 }
 
-test "lifting your hands when advised lets them sing, until their breath runs out" {
-  tab = open_night(2)
+fn play_until_one_would_hum(tab: BrowserTab) {
   var at = 0
   while not tab.has_text(said, "Try lifting your hands.") {
     expect at < 30
@@ -47,7 +49,11 @@ test "lifting your hands when advised lets them sing, until their breath runs ou
     )
     at += 1
   }
+}
 
+test "lifting your hands when advised lets them sing, until their breath runs out" {
+  tab = open_night(2)
+  play_until_one_would_hum(tab)
   wait(1200ms)
   expect tab.texts(said) == ["They're carrying the tune. Listen, or play a key to take it back."]
   wait(3s)
@@ -114,5 +120,63 @@ test "from two minutes on, the advice is always to do something different" (seed
       if night.ticks < 1200 or night.is_won() { continue }
       expect remedies.any(remedy => advice(night).contains(remedy))
     }
+  }
+}
+
+test "three slow notes in a row are told to be quicker, until a note isn't slow" {
+  (gap, after_four) = each((3s, quicker), (2s, quicker), (1900ms, learning))
+  tab = open_tab("/")
+  for letter in ["d", "f", "d"] {
+    tab.press(letter)
+    expect tab.texts(said) == [learning]
+    wait(gap)
+  }
+
+  tab.press("s")
+  expect tab.texts(said) == [after_four]
+  wait(1s)
+  tab.press("a")
+  expect tab.texts(said) == [learning]
+}
+
+test "the advice to be quicker gives way to that about silence" {
+  tab = open_tab("/")
+  for letter in ["d", "f", "d"] {
+    tab.press(letter)
+    wait(5s)
+  }
+
+  tab.press("s")
+  expect tab.texts(said) == [quicker]
+  wait(4500ms)
+  expect tab.texts(said) == [gone_quiet]
+}
+
+test "the time in which the night waits makes no note slow" {
+  is_hidden = each(false, true)
+  tab = open_tab("/")
+  for letter in ["d", "f", "d", "s"] {
+    tab.press(letter)
+    expect tab.texts(said) == [learning]
+    wait(1s)
+    if is_hidden { tab.hide() } else { tab.click("How to play") }
+    wait(10s)
+    if is_hidden { tab.show() } else { tab.click("Close") }
+  }
+}
+
+test "someone who lets them hum their four notes isn't told to be quicker" {
+  tab = open_night(2)
+  play_until_one_would_hum(tab)
+  for _ in 0..3 {
+    var ticks = 0
+    while not tab.has_text(said, "That's as far as they can go alone tonight.") {
+      expect ticks < 100 and tab.texts(said) != [quicker]
+      wait(100ms)
+      ticks += 1
+    }
+
+    tab.press("d")
+    expect tab.texts(said) != [quicker]
   }
 }
