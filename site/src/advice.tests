@@ -180,3 +180,29 @@ test "someone who lets them hum their four notes isn't told to be quicker" {
     expect tab.texts(said) != [quicker]
   }
 }
+
+// This keeps its own count of the time and the notes, and takes neither from the night.
+test "at any pace, the advice is to be quicker just when the player has been slow" (seed: u16) {
+  var rng = random.new(seed), night = Night(1 + rng.below(6), helpers.blank_memories)
+  var since_played: Int? = none, silence = 0, hummed = 0, slow_in_a_row = 0
+  for at in 0..80 {
+    if night.is_won() { return }
+    _ = night.play(helpers.lullaby[at % 5])
+    is_slow = since_played is some(ticks) and ticks >= 20 and hummed < 4
+    slow_in_a_row = if is_slow { slow_in_a_row + 1 } else { 0 }
+    (silence, hummed) = (0, 0)
+
+    // The litter hums its third note after 3.8 seconds, and its fourth after 4.7.
+    gap = [2, 9, 19, 20, 20, 30, 30, 38, 46, 46, 47, 90][rng.below(12)]
+    since_played = gap
+    for tick in 0..=gap {
+      if night.is_won() { return }
+      gives_way = night.litter.any(youngster => youngster.reaction == :hurried)
+        or silence > 40
+        or (hummed == 0 and night.litter.any(youngster => youngster.is_fidgeting()))
+      expect (advice(night) == quicker) == (slow_in_a_row >= 3 and hummed < 4 and not gives_way)
+      if tick == gap { break }
+      (silence, hummed) = if night.tick() is none { (silence + 1, hummed) } else { (0, hummed + 1) }
+    }
+  }
+}
