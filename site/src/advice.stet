@@ -32,6 +32,11 @@ pub fn advice(night: Night) -> Text {
     return "It's gone quiet, and their drowsiness is wearing off. Play on."
   }
 
+  if night.solo == 0 and about_fidgeting(night) is some(text) { return text }
+  if night.is_played_too_slowly() {
+    return "A little quicker! A lullaby wants about one note a second."
+  }
+
   if night.notes_so_far() == 0 { return "Hush…" }
   if night.solo > 0 and night.ticks >= getting_late {
     return "It's getting late, and they could use your help. Play a key to take the tune back."
@@ -41,7 +46,7 @@ pub fn advice(night: Night) -> Text {
     return "They're carrying the tune. Listen, or play a key to take it back."
   }
 
-  about_fidgeting(night) else about_progress(night)
+  about_progress(night)
 }
 
 fn about_fidgeting(night: Night) -> Text? {

@@ -108,7 +108,14 @@ test "a litter that can't finish by itself asks for help" {
 }
 
 test "from two minutes on, the advice is always to do something different" (seed: u16) {
-  remedies = ["Slower!", "Take up the tune", "Play on.", "Play a key marked ✦", "It's getting late"]
+  remedies = [
+    "Slower!",
+    quicker,
+    "Take up the tune",
+    "Play on.",
+    "Play a key marked ✦",
+    "It's getting late",
+  ]
   var rng = random.new(seed), night = Night(1 + rng.below(6), helpers.blank_memories)
   tune = List.filled_by(2 + rng.below(5), _ => Note.all[rng.below(5)])
   for at in 0..460 {

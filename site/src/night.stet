@@ -12,6 +12,11 @@ import ./youngster { Youngster, beat }
 // A note that's played sooner than this after the one before is rushed.
 const shortest_gap = 4
 
+// A note that's played this long after the player's last is slow, unless the litter has hummed a
+// long solo in between.
+const slow_gap = 2 * ticks_a_second
+const long_solo = 4
+
 // A silence of this length ends the phrase.
 pub const phrase_gap = 4 * ticks_a_second
 
@@ -46,6 +51,9 @@ pub type Night {
   pub readonly solo: Size = 0,
   // The ticks since the latest note, whoever made it.
   pub readonly rest: Size = 0,
+  // The tick of the player's latest note, and how many in a row have been slow, up to that one.
+  played_at: Size = 0,
+  slow_notes: Size = 0,
 }
   // Each of the six is here once, in its own place.
   claim @litter.size == 6
@@ -83,6 +91,8 @@ pub fn Night.sleepers(self) -> Int { @litter.count(youngster => youngster.is_asl
 
 pub fn Night.notes_so_far(self) -> Int { @notes_played + @notes_carried }
 
+pub fn Night.is_played_too_slowly(self) -> Bool { @slow_notes >= 3 and @solo < long_solo }
+
 pub fn Night.is_won(self) -> Bool {
   claim result == every who: Who { @youngster(who).is_asleep() }
 
@@ -115,6 +125,9 @@ pub fn Night.play(edit self, note: Note) -> Sound? {
 
   // Cutting in on the litter's singing isn't rushing.
   is_rushed = @notes_played > 0 and @solo == 0 and @rest < shortest_gap
+  is_slow = @notes_played > 0 and @solo < long_solo and @ticks - @played_at >= slow_gap
+  @slow_notes = if is_slow { @slow_notes + 1 } else { 0 }
+  @played_at = @ticks
   @notes_played += 1
   @solo = 0
   @sound(Turn { from: @last_note, note, is_rushed })
