@@ -22,7 +22,8 @@ test "the advice follows a first night" {
   wait(4100ms)
   expect tab.texts(said) == ["It's gone quiet, and their drowsiness is wearing off. Play on."]
   type_tune(tab, "gfdsa".repeat(7))
-  expect tab.texts(said) == ["Pip and Bramble are fidgeting. Play a key marked ✦ for a surprise."]
+  expect tab.texts(said)
+    == ["Pip and Bramble are fidgeting. Play a key marked ✦ for a surprise: do, re, mi or sol."]
   type_tune(tab, "d")
   expect tab.texts(said) == [
     "Only Pip and Bramble are still awake. Keep the tune simple, before the others' naps run out.",
@@ -32,7 +33,7 @@ test "the advice follows a first night" {
 test "a surprise wakes a stirring sleeper, as the advice warns" {
   tab = open_tab("/")
   type_tune(tab, "gfdsa".repeat(10))
-  expect tab.has_text(said, "But Wren is stirring, and might be woken by it.")
+  expect tab.has_text(said, "mi or sol. But Wren is stirring, and might be woken by it.")
   expect tab.texts(css("#wren .mood")) == ["stirring"]
   type_tune(tab, "d")
   expect tab.texts(css("#wren .mood")) == ["drowsy"] and tab.texts(css("#wren .murmur")) == ["eep!"]
@@ -78,6 +79,27 @@ test "a star marks each key that would end the fidgeting, and sleepers have no d
   expect tab.count(css(".dot")) == 0
   type_tune(tab, "s")
   expect tab.texts(css(".murmur")) == ["ooh!", "ooh!"] and tab.count(css(".spark")) == 0
+}
+
+fn descriptions(tab: BrowserTab) -> List<Text?> {
+  Note.all.map(note => tab.attribute(note.name, "aria-description"))
+}
+
+test "a screen reader is told which keys are starred, and whom each would soothe or surprise" {
+  tab = open_tab("/")
+  expect descriptions(tab).all(description => description is none)
+  type_tune(tab, "dfdsa".repeat(4))
+  expect tab.texts(said)
+    == ["Pip is fidgeting. Play a key marked ✦ for a surprise: do, re, sol or la."]
+  for note in Note.all {
+    expect tab.name_of(css(".key.note-{note.name}")) == note.name
+    expect tab.attribute(note.name, "aria-description")
+      == if note == :mi {
+        "Soothes Moss, Clover, Thimble, Bramble and Wren."
+      } else {
+        "Surprises Pip."
+      }
+  }
 }
 
 test "a night that drags on is told to try a simpler tune" {
