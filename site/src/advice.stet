@@ -1,6 +1,7 @@
 // Reads the state of the burrow, and says what would help.
-import ./cast { Who, ticks_a_second }
-import ./night { Night, phrase_gap }
+import ./cast { Who, full_drowsiness, ticks_a_second }
+import ./night { Night, Sound, phrase_gap }
+import ./promises
 import ./singing
 import ./tune { Note, Turn }
 import ./words
@@ -11,6 +12,12 @@ const getting_late = 120 * ticks_a_second
 
 // Those who would have this reaction if the note came next, without being rushed.
 pub fn who_would_be(reaction: Reaction, note: Note, night: Night) -> List<Who> {
+  claim every who: Who {
+    result.has(who)
+      == (night.youngster(who).is_awake()
+        and night.youngster(who).reaction_to(Turn { from: night.last_note, note }) == reaction)
+  }
+
   turn = Turn { from: night.last_note, note }
   those(night, youngster => youngster.is_awake() and youngster.reaction_to(turn) == reaction)
 }
@@ -89,4 +96,43 @@ fn about_progress(night: Night) -> Text {
 
 fn are(some_of_them: [Who]) -> Text {
   "{words.names(some_of_them)} {if some_of_them.size == 1 { "is" } else { "are" }}"
+}
+
+// The marks on a key say what its note would do, unless it's rushed.
+pub proof fn marks_foretell(night: Night, note: Note, who: Who) {
+  (after, made) = (after_playing(night, note).0, after_playing(night, note).1)
+  claim if made is some(sound) and not sound.turn.is_rushed {
+    is_foretold(
+      who_would_be(:soothed, note, night).has(who),
+      who_would_be(:delighted, note, night).has(who),
+      night.youngster(who),
+      after.youngster(who),
+    )
+  }
+
+  if made is some(sound) { reaction_foretells(night.youngster(who), sound) }
+}
+
+proof fn reaction_foretells(was: Youngster, sound: Sound) {
+  claim is_foretold(
+    was.is_awake() and was.reaction_to(sound.turn) == :soothed,
+    was.is_awake() and was.reaction_to(sound.turn) == :delighted,
+    was,
+    promises.left_alone(was, :instant, sound),
+  )
+}
+
+// A youngster has a mark just if it gets drowsier, and that's a star just if it stops fidgeting.
+spec fn is_foretold(has_dot: Bool, has_star: Bool, was: Youngster, now: Youngster) -> Bool {
+  has_dot == (was.is_awake() and now.reaction == :soothed)
+    and has_star == (was.is_fidgeting() and not now.is_fidgeting())
+    and if was.drowsiness < full_drowsiness {
+      (has_dot or has_star) == (now.drowsiness > was.drowsiness)
+    }
+}
+
+spec fn after_playing(night: Night, note: Note) -> (Night, Sound?) {
+  var after = night
+  made = after.play(note)
+  (after, made)
 }
