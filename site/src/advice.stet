@@ -22,6 +22,21 @@ pub fn who_would_be(reaction: Reaction, note: Note, night: Night) -> List<Who> {
   those(night, youngster => youngster.is_awake() and youngster.reaction_to(turn) == reaction)
 }
 
+pub fn has_star(note: Note, night: Night) -> Bool {
+  not who_would_be(:delighted, note, night).is_empty()
+}
+
+// The marks on a key in words, for those who can't see them.
+pub fn marks_in_words(note: Note, night: Night) -> Text? {
+  var sentences = List<Text>()
+  for (verb, reaction) in [("Surprises", Reaction.delighted), ("Soothes", Reaction.soothed)] {
+    marked = who_would_be(reaction, note, night)
+    if not marked.is_empty() { sentences.push("{verb} {words.names(marked)}.") }
+  }
+
+  if sentences.is_empty() { none } else { sentences.join(" ") }
+}
+
 fn those(night: Night, matches: fn(Youngster) -> Bool) -> List<Who> {
   Who.all.filter(who => matches(night.youngster(who)))
 }
@@ -67,7 +82,9 @@ fn about_fidgeting(night: Night) -> Text? {
     " But {are(at_risk)} stirring, and might be woken by it."
   }
 
-  "{are(fidgeters)} fidgeting. Play a key marked ✦ for a surprise.{warning}"
+  starred = Note.all.filter(note => has_star(note, night)).map(note => note.name)
+  keys = if starred.is_empty() { "" } else { ": {words.listed(starred, "or")}" }
+  "{are(fidgeters)} fidgeting. Play a key marked ✦ for a surprise{keys}.{warning}"
 }
 
 fn about_progress(night: Night) -> Text {
@@ -123,11 +140,11 @@ proof fn reaction_foretells(was: Youngster, sound: Sound) {
 }
 
 // A youngster has a mark just if it gets drowsier, and that's a star just if it stops fidgeting.
-spec fn is_foretold(has_dot: Bool, has_star: Bool, was: Youngster, now: Youngster) -> Bool {
-  has_dot == (was.is_awake() and now.reaction == :soothed)
-    and has_star == (was.is_fidgeting() and not now.is_fidgeting())
+spec fn is_foretold(is_dotted: Bool, is_starred: Bool, was: Youngster, now: Youngster) -> Bool {
+  is_dotted == (was.is_awake() and now.reaction == :soothed)
+    and is_starred == (was.is_fidgeting() and not now.is_fidgeting())
     and if was.drowsiness < full_drowsiness {
-      (has_dot or has_star) == (now.drowsiness > was.drowsiness)
+      (is_dotted or is_starred) == (now.drowsiness > was.drowsiness)
     }
 }
 

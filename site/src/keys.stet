@@ -1,5 +1,5 @@
 // The five keys, for a pointer or a keyboard.
-import ./advice { who_would_be }
+import ./advice { has_star, marks_in_words, who_would_be }
 import ./game
 import ./tune { Note }
 import ./words
@@ -33,6 +33,7 @@ view Key(note: Note) {
   <button
     class="plain key note-{note.name}"
     aria-label={note.name}
+    aria-description={marks_in_words(note, game.tonight)}
     aria-keyshortcuts={letter(note)}
     disabled={game.tonight.is_won()}
     style.--pitch={Int(note)}
@@ -51,9 +52,7 @@ view Key(note: Note) {
 
 view Hints(note: Note) {
   <span class="hints">
-    if not who_would_be(:delighted, note, game.tonight).is_empty() {
-      <span class="spark">"✦"</span>
-    }
+    if has_star(note, game.tonight) { <span class="spark">"✦"</span> }
     for who in who_would_be(:soothed, note, game.tonight) {
       <span class="dot who-{who.name}">{words.name(who).first_bytes(1)}</span>
     }

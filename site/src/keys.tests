@@ -1,8 +1,9 @@
 // What the keys' marks show, what's said of them, and what the note then does.
+import json
 import random
-import test_tabs { BrowserTab, css, wait }
+import test_tabs { BrowserTab, css, open_blank_tab, open_tab, wait }
 import ./cast { Who }
-import ./driving { SilentSpeaker, open_night }
+import ./driving { SilentSpeaker, open_night, type_tune }
 import ./speaker { Speaker }
 
 with test_tabs, Speaker = SilentSpeaker {}
@@ -47,4 +48,30 @@ test "the advice and the descriptions say what the marks show, and the note then
     expect description == sentences.join(" ")
     wait(900ms)
   }
+}
+
+test "a key that has both marks says whom it surprises first" {
+  tab = open_tab("/")
+  type_tune(tab, "aasasasaaasaaaa")
+  expect tab.attribute("re", "aria-description")
+    == "Surprises Pip. Soothes Thimble, Bramble and Wren."
+}
+
+test "the advice names two starred keys, or one, or none" {
+  (row, ending) = each(
+    ([100, 0, 100, 100, 0], "surprise: re or la."),
+    ([100, 100, 100, 100, 0], "surprise: la."),
+    ([100, 100, 100, 100, 100], "surprise."),
+  )
+
+  memory = json.fill(`{"strengths": ?}`, [row; 5])
+  tab = open_blank_tab()
+  tab.store(
+    :local,
+    "diary",
+    "\{\"nights\": [], \"memories\": [{List.filled(6, memory).join(",")}]}",
+  )
+  tab.visit("/")
+  type_tune(tab, "adfadf")
+  expect tab.texts(css(".bedside p")) == ["Pip is fidgeting. Play a key marked ✦ for a {ending}"]
 }

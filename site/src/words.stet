@@ -13,9 +13,13 @@ pub table name(who: Who) -> Str {
 }
 
 pub fn names(several: [Who]) -> Text {
-  last = several.last() else return "nobody"
-  if several.size == 1 { return name(last) }
-  "{several[..several.size - 1].map(who => name(who)).join(", ")} and {name(last)}"
+  if several.is_empty() { "nobody" } else { listed(several.map(who => name(who)), "and") }
+}
+
+// Gives "do", "do or re" and "do, re or mi".
+pub fn listed(items: [Str], joiner: Str) -> Text {
+  if items.size < 2 { return items.join("") }
+  "{items[..items.size - 1].join(", ")} {joiner} {items[items.size - 1]}"
 }
 
 pub table nature(who: Who) -> Str {
