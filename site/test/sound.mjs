@@ -1,45 +1,10 @@
 #!/usr/bin/env node
 // Plays the built page in Chromium, records what reaches the loudspeaker, and measures it.
 import assert from "node:assert/strict"
-import { after, test } from "node:test"
-import { startBrowser } from "./support/chromium.mjs"
-import { Clip } from "./support/clip.mjs"
-
-const browser = await startBrowser(process.env.SITE)
-after(() => browser.stop())
-
-// Worked out from concert A, and not taken from the page: C, D, E, G and A above middle C.
-const semitonesFromA = { do: -9, re: -7, mi: -5, sol: -2, la: 0 }
-const hertzOf = note => 440 * 2 ** (semitonesFromA[note] / 12)
-const notes = Object.keys(semitonesFromA)
-const litter = ["moss", "pip", "clover", "thimble", "bramble", "wren"]
-
-// This is 80 dB below the most that a loudspeaker takes.
-const silence = 0.0001
-
-// Dusk on this night, when `strength` says how well each youngster knows each step, from 0 to 100.
-function dusk(night, strength = () => 0) {
-  const strengths = who => notes.map(from => notes.map(to => strength(who, from, to)))
-  return {
-    nights: Array(night - 1).fill({ seconds: 60, notes_played: 60, notes_carried: 0 }),
-    memories: litter.map(who => ({ strengths: strengths(who) })),
-  }
-}
-
-function record(diary, perform) {
-  return browser.withPage(diary, async page => {
-    await perform(page)
-    return Clip.decode(await page.finish())
-  })
-}
-
-function assertBetween(low, value, high, what) {
-  assert.ok(low <= value && value <= high, `${what} is ${value}, and not from ${low} to ${high}`)
-}
-
-function assertPitch(clip, hertz, what) {
-  assertBetween(-15, 1200 * Math.log2(clip.pitch() / hertz), 15, `in cents, the error of ${what}`)
-}
+import { test } from "node:test"
+import {
+  assertBetween, assertPitch, dusk, hertzOf, litter, notes, record, silence, singersOn, upTheScale,
+} from "./support/listening.mjs"
 
 test("each key chimes at once, at its own pitch, and dies away", async () => {
   const tape = await record(dusk(1), async page => {
@@ -58,20 +23,6 @@ test("each key chimes at once, at its own pitch, and dies away", async () => {
   }
 })
 
-test("a muted page is silent until it's unmuted", async () => {
-  const tape = await record(dusk(5, () => 100), async page => {
-    await page.click("Mute")
-    await page.click("mi")
-    await page.wait(5)
-    assert.notDeepEqual(await page.texts(".hummed"), [])
-    await page.click("Mute")
-    await page.wait(2)
-  })
-
-  assertBetween(0, tape.cut(0, 5).peak(), silence, "the muted peak")
-  assertBetween(0.02, tape.cut(5).level(), 0.3, "the level afterward")
-})
-
 test("hammering every key doesn't overload the loudspeaker", async () => {
   const tape = await record(dusk(1), async page => {
     for (let round = 0; round < 20; round += 1) {
@@ -88,12 +39,6 @@ const octaveOf = { moss: 1, pip: 2, clover: 1, thimble: 2, bramble: 1, wren: 2 }
 
 // This takes each step between two different notes just once, so a stranger is slow to join in.
 const everyStep = [..."01234024130314204321"].map(place => notes[place])
-
-// The note that each singer is shown to be humming, as pairs such as ["pip", "do"].
-async function singersOn(page) {
-  const shown = await Promise.all(litter.map(who => page.texts(`#${who} .hummed`)))
-  return litter.flatMap((who, place) => shown[place].map(text => [who, text.replace("♪ ", "")]))
-}
 
 // Soothes a youngster who expects any step but a repeat. It ends half a second after a note.
 async function makeDrowsy(page, who) {
@@ -137,9 +82,6 @@ for (const who of litter) {
   })
 }
 
-// They half remember the other steps, or they'd have no surprise to sing to the curious.
-const upTheScale = (_, from, to) => to === notes[(notes.indexOf(from) + 1) % 5] ? 100 : 10
-
 test("a night that they sing alone is in tune, and ends in silence and crickets", async () => {
   const sung = []
   let wonAt = 0
@@ -172,45 +114,4 @@ test("a night that they sing alone is in tune, and ends in silence and crickets"
   assertBetween(3000, night.cut(1.5, 1.8).pitch(), 6000, "the pitch of the crickets")
   assertBetween(0.005, night.cut(1.5).peak(), 0.05, "the crickets' peak")
   assertBetween(0, night.cut(11).peak(), silence, "the peak once the crickets have stopped")
-})
-
-test("six sleepers aren't heard to hum when suspended sound comes back", async () => {
-  const tape = await record(dusk(5, upTheScale), async page => {
-    await page.click("Just listen")
-    await page.suspendSound()
-    await page.wait(60)
-    assert.deepEqual(await page.texts(".tally"), ["Night 5 · 6 of 6 asleep"])
-    await page.tapBackground()
-    await page.wait(2)
-  })
-
-  assertBetween(0, tape.peak(), silence, "the peak")
-})
-
-test("whenever sound is suspended, nothing from that time is heard later", async () => {
-  const stretches = []
-  const tape = await record(dusk(5, upTheScale), async page => {
-    await page.click("Just listen")
-
-    // Sound is on for a beat and off for up to five seconds, until the crickets have finished.
-    for (let round = 0, roundsSinceWon = 0; roundsSinceWon < 5; round += 1) {
-      const start = await page.time()
-      await page.wait(0.9)
-      const isSung = (await singersOn(page)).length > 0
-      await page.ringOut(2.4)
-      await page.suspendSound()
-      await page.wait(1 + round * 1.7 % 4)
-      await page.tapBackground()
-      stretches.push({ start, isSung, resumedAt: await page.time() })
-      await page.ringOut(0.3)
-      roundsSinceWon += (await page.texts(".goodnight")).length
-    }
-  })
-
-  assert.ok(stretches.filter(stretch => stretch.isSung).length >= 5)
-  for (const { start, isSung, resumedAt } of stretches) {
-    const [before, afterward] = [tape.cut(start, resumedAt), tape.cut(resumedAt, resumedAt + 0.3)]
-    if (isSung) assertBetween(0.02, before.peak(), 0.5, `the hum after ${start} s`)
-    assertBetween(0, afterward.peak(), silence, `the peak at ${resumedAt} s`)
-  }
 })
