@@ -58,3 +58,27 @@ test("whenever sound is suspended, nothing from that time is heard later", async
     assertBetween(0, afterward.peak(), silence, `the peak at ${resumedAt} s`)
   }
 })
+
+// Listens until a chorus of at least four has been going for this many seconds.
+async function listenIntoChorus(page, seconds) {
+  await page.click("Just listen")
+  await page.wait(2)
+  while ((await singersOn(page)).length < 4) await page.wait(0.9)
+  await page.wait(seconds)
+}
+
+test("a chorus that was cut off isn't heard when a tap brings sound back", async () => {
+  let cutAt = 0
+  const tape = await record(dusk(5, upTheScale), async page => {
+    await listenIntoChorus(page, 0.1)
+    await page.suspendSound()
+    cutAt = await page.time()
+    await page.wait(60)
+    assert.deepEqual(await page.texts(".tally"), ["Night 5 · 6 of 6 asleep"])
+    await page.tapBackground()
+    await page.wait(2)
+  })
+
+  assertBetween(0.02, tape.cut(cutAt - 0.05, cutAt).level(), 0.5, "the level of the chorus")
+  assertBetween(0, tape.cut(cutAt).peak(), silence, "the peak afterward")
+})
