@@ -82,3 +82,77 @@ test("a chorus that was cut off isn't heard when a tap brings sound back", async
   assertBetween(0.02, tape.cut(cutAt - 0.05, cutAt).level(), 0.5, "the level of the chorus")
   assertBetween(0, tape.cut(cutAt).peak(), silence, "the peak afterward")
 })
+
+// Each of these is how the page could learn of the suspension, and how long that may last.
+const suspensions = [
+  { name: "announced, and ends by itself", isAnnounced: true, end: "restoreSound", gaps: [0, 0.2, 1.3] },
+  { name: "ended by a tap", isAnnounced: false, end: "tapBackground", gaps: [0, 0.2, 1.3] },
+  { name: "never announced", isAnnounced: false, end: "restoreSound", gaps: [0.8, 1.3] },
+]
+
+for (const { name, isAnnounced, end, gaps } of suspensions) {
+  test(`no part of a hum outlasts a suspension that's ${name}`, async () => {
+    const cuts = []
+    const tape = await record(dusk(5, upTheScale), async page => {
+      await page.click("Just listen")
+      await page.wait(2)
+      for (const gap of gaps) {
+        for (const into of [0.1, 0.3, 0.5, 0.7]) {
+          await page.wait(into)
+          await page.suspendSound()
+          if (isAnnounced) await page.announceSuspension()
+          await page.wait(gap)
+          await page[end]()
+          cuts.push({ at: await page.time(), what: `${into} s into a hum, for ${gap} s` })
+          await page.ringOut(0.8)
+
+          // They begin a note every 0.9 s.
+          await page.wait(0.9 - Math.round((into + gap) * 10) % 9 / 10)
+        }
+      }
+    })
+
+    for (const { at, what } of cuts) {
+      assertBetween(0.01, tape.cut(at - 0.02, at).peak(), 0.5, `the peak before a stop ${what}`)
+      assertBetween(0, tape.cut(at, at + 0.8).peak(), silence, `the peak after a stop ${what}`)
+    }
+  })
+}
+
+test("sleepers aren't heard when an audio clock that had stalled runs again", async () => {
+  let cutAt = 0
+  const tape = await record(dusk(5, upTheScale), async page => {
+    await listenIntoChorus(page, 0.3)
+    await page.stallSound()
+    cutAt = await page.time()
+    while ((await page.texts(".goodnight")).length === 0) await page.wait(0.5)
+    await page.restoreSound()
+    await page.ringOut(2)
+  })
+
+  assertBetween(0, tape.cut(cutAt).peak(), silence, "the peak afterward")
+})
+
+test("a key that brings sound back chimes in full, and without the chorus", async () => {
+  const alone = await record(dusk(1), async page => {
+    await page.touch("la")
+    await page.wait(1.5)
+  })
+
+  for (const gap of [0.2, 3]) {
+    let cutAt = 0
+    const tape = await record(dusk(5, upTheScale), async page => {
+      await listenIntoChorus(page, 0.1)
+      await page.suspendSound()
+      cutAt = await page.time()
+      await page.wait(gap)
+      await page.touch("la")
+      await page.wait(1.5)
+    })
+
+    for (const [from, to] of [[0, 0.3], [0.3, 0.8], [0.8, 1.5]]) {
+      const share = tape.cut(cutAt + from, cutAt + to).level() / alone.cut(from, to).level()
+      assertBetween(0.95, share, 1.05, `after ${from} s, its level over that of a lone chime`)
+    }
+  }
+})

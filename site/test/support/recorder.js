@@ -18,7 +18,8 @@ globalThis.recorder = (() => {
   }
 
   // As in the strictest browsers, there's no sound until the page asks for it to resume.
-  let tape = null, isResumed = false, rendering = null, tapeMs = 0
+  let tape = null, isResumed = false, mayResume = true, isStalled = false
+  let rendering = null, tapeMs = 0
   globalThis.AudioContext = class extends OfflineAudioContext {
     constructor() {
       if (tape) throw new Error("the page made a second AudioContext")
@@ -27,7 +28,7 @@ globalThis.recorder = (() => {
     }
 
     get state() { return isResumed ? "running" : "suspended" }
-    async resume() { isResumed = true }
+    async resume() { isResumed ||= mayResume }
   }
 
   function roll() {
@@ -37,7 +38,7 @@ globalThis.recorder = (() => {
 
   // The tape stands still while sound is suspended, as the browser's own audio clock does.
   async function recordStep() {
-    if (!isResumed) return
+    if (!isResumed || isStalled) return
     tapeMs += stepMs
     if (tapeMs >= tapeSeconds * 1000) throw new Error("the tape has run out")
     const paused = tape.suspend(tapeMs / 1000)
@@ -62,6 +63,9 @@ globalThis.recorder = (() => {
     })
   }
 
+  const buttonNamed = label => [...document.querySelectorAll("button")]
+    .find(button => (button.ariaLabel ?? button.textContent) === label)
+
   return {
     async untilDrawn() {
       for (let tries = 0; !document.querySelector(".keys"); tries += 1) {
@@ -71,14 +75,32 @@ globalThis.recorder = (() => {
     },
 
     async click(label) {
-      [...document.querySelectorAll("button")]
-        .find(button => (button.ariaLabel ?? button.textContent) === label)
-        .click()
+      buttonNamed(label).click()
       await settle()
+    },
+
+    // A key plays as the finger lands, but the browser only allows sound once it's lifted.
+    async touch(label) {
+      for (const type of ["pointerdown", "pointerup"]) {
+        mayResume = type === "pointerup"
+        buttonNamed(label).dispatchEvent(new PointerEvent(type, { bubbles: true }))
+        await settle()
+      }
     },
 
     // A browser suspends sound for a phone call, or if it doesn't count a touch as a press.
     suspendSound() { isResumed = false },
+
+    // It tells the page some time after that, and may bring sound back without being asked.
+    async announceSuspension() {
+      tape.dispatchEvent(new Event("statechange"))
+      await settle()
+    },
+
+    // The audio clock can also stand still while the browser says that it's running.
+    stallSound() { isStalled = true },
+
+    restoreSound() { [isResumed, isStalled] = [true, false] },
 
     // Taps the page where there's no button, which has it ask for sound again.
     async tapBackground() {
