@@ -7,7 +7,9 @@ import ./tune { Note }
 import ./youngster { beat }
 
 // A hum is a tick shorter than its beat, so it's over before its singer can fall asleep.
-const hum_seconds = F64(beat - 1) / F64(ticks_a_second)
+const hum_time = 1s * (beat - 1) / ticks_a_second
+const hum_seconds = F64(hum_time.ms()) / 1000.0
+const hum_fade_seconds = 0.2
 const echo_seconds = 1.4
 
 // `octave` multiplies the pitch. `warmth` is the strength of the overtones, `quiver` is the depth
@@ -24,7 +26,7 @@ table voice(who: Who) -> Voice {
 }
 
 // Whatever is connected to `input` is heard as if in the burrow.
-data Room { context: AudioContext, input: GainNode }
+data Room { context: AudioContext, input: GainNode, output: AudioNode, echo_of_click: AudioBuffer }
 
 var room: Room? = none
 
@@ -32,7 +34,13 @@ pub data Synth {}
 
 pub Synth is Speaker {
   fn switch_on(self) {
-    if synth.room is none and window.supports("AudioContext") { synth.room = build_room() }
+    if synth.room is none and window.supports("AudioContext") {
+      context = AudioContext()
+      synth.room = build_room(context, fading_noise(context))
+    }
+
+    // The browser may not have announced a suspension yet.
+    drop_hums_if_suspended()
     resume()
   }
 
@@ -50,7 +58,7 @@ pub Synth is Speaker {
 
   fn hum(self, who: Who, note: Note) {
     open = audible_room() else return
-    sing(open, voice(who), note, pan: (F64(Int(who)) - 2.5) * 0.28)
+    end_on_time(sing(open, voice(who), note, pan: (F64(Int(who)) - 2.5) * 0.28))
   }
 
   fn chirp(self) {
@@ -66,6 +74,41 @@ fn audible_room() -> Room? {
   if open.context.state == :running { open } else { none }
 }
 
+// A hum is ended by the page's clock, as the audio clock can stop while the night goes on.
+action end_on_time(hum: AudioNode) {
+  overlap if running
+
+  began = hum.context.current_time
+  await sleep(hum_time)
+
+  // The two clocks always differ a little, so it's only a stall if the hum hasn't begun to fade.
+  has_stalled = hum.context.current_time - began < hum_seconds - hum_fade_seconds
+  if has_stalled or audible_room() is none { clear_room() } else { hum.disconnect() }
+}
+
+task watch_for_suspension {
+  run while @room is some(open)
+
+  loop {
+    _ = await open.context.next_statechange()
+    drop_hums_if_suspended()
+  }
+}
+
+// No hum begins during a suspension, so this clears the room just once. That spares the chime of a
+// key that asks for sound as it's pressed, and again as it's let go.
+fn drop_hums_if_suspended() {
+  if end_on_time.running and audible_room() is none { clear_room() }
+}
+
+// The echo and the limiter both hold some of a hum that was cut off, so they're replaced too.
+fn clear_room() {
+  open = @room else return
+  open.output.disconnect()
+  @room = build_room(open.context, open.echo_of_click)
+  end_on_time.stop()
+}
+
 // A request that the browser doesn't allow yet is never answered, so the next one replaces it.
 action resume() {
   restart if running
@@ -76,20 +119,18 @@ action resume() {
   }
 }
 
-fn build_room() -> Room {
-  context = AudioContext()
-
+fn build_room(context: AudioContext, echo_of_click: AudioBuffer) -> Room {
   // The limiter makes quiet sounds louder, which the input allows for.
   input = GainNode(context, gain: 0.6)
   limiter = DynamicsCompressorNode(context, threshold: -9, knee: 0, ratio: 20, attack: 0.001)
-  echo = ConvolverNode(context, buffer: fading_noise(context))
+  echo = ConvolverNode(context, buffer: echo_of_click)
   echo_volume = GainNode(context, gain: 0.45)
   input.connect(limiter)
   input.connect(echo)
   echo.connect(echo_volume)
   echo_volume.connect(limiter)
   limiter.connect(context.destination)
-  Room { context, input }
+  Room { context, input, output: limiter, echo_of_click }
 }
 
 // A room's echo of a single click is a hiss that dies away.
@@ -122,19 +163,20 @@ fn strike(open: Room, hertz: F64, volume: F64, seconds: F64, delay: F64 = 0.0) {
   tone.stop(start + seconds)
 }
 
-fn sing(open: Room, singer: Voice, note: Note, pan: F64 = 0.0) {
+fn sing(open: Room, singer: Voice, note: Note, pan: F64 = 0.0) -> AudioNode {
   start = open.context.current_time + singer.lateness
   end = open.context.current_time + hum_seconds
   tone = throat(open.context, singer, note, start, end)
   envelope = GainNode(open.context, gain: 0)
   envelope.gain.set_value_at_time(0, start)
   envelope.gain.linear_ramp_to_value_at_time(singer.volume, start + 0.12)
-  envelope.gain.linear_ramp_to_value_at_time(singer.volume * 0.8, end - 0.2)
+  envelope.gain.linear_ramp_to_value_at_time(singer.volume * 0.8, end - hum_fade_seconds)
   envelope.gain.linear_ramp_to_value_at_time(0, end)
   place = StereoPannerNode(open.context, pan: pan)
   tone.connect(envelope)
   envelope.connect(place)
   place.connect(open.input)
+  place
 }
 
 // A small singer slides up to the note, and begins to quiver once it's there.
