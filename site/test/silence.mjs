@@ -156,3 +156,21 @@ test("a key that brings sound back chimes in full, and without the chorus", asyn
     }
   }
 })
+
+test("Mute silences a chorus in a fifth of a second, and later hums are heard as usual", async () => {
+  let mutedAt = 0
+  const perform = isMuted => async page => {
+    await listenIntoChorus(page, 0.1)
+    mutedAt = await page.time()
+    if (isMuted) await page.click("Mute")
+    await page.wait(3)
+    if (isMuted) await page.click("Mute")
+    await page.wait(4)
+  }
+
+  const usual = await record(dusk(5, upTheScale), perform(false))
+  const tape = await record(dusk(5, upTheScale), perform(true))
+  assertBetween(0, tape.cut(mutedAt + 0.2, mutedAt + 3).peak(), silence, "the muted peak")
+  const share = tape.cut(mutedAt + 3.5).level() / usual.cut(mutedAt + 3.5).level()
+  assertBetween(0.95, share, 1.05, "the level afterward, over the usual level")
+})
