@@ -2,7 +2,9 @@
 // Records the built page as sound.mjs does, while it's muted or the browser interrupts its sound.
 import assert from "node:assert/strict"
 import { test } from "node:test"
-import { assertBetween, dusk, record, silence, singersOn, upTheScale } from "./support/listening.mjs"
+import {
+  assertBetween, dusk, notes, record, silence, singersOn, upTheScale,
+} from "./support/listening.mjs"
 
 test("a muted page is silent until it's unmuted", async () => {
   const tape = await record(dusk(5, () => 100), async page => {
@@ -173,4 +175,50 @@ test("Mute silences a chorus in a fifth of a second, and later hums are heard as
   assertBetween(0, tape.cut(mutedAt + 0.2, mutedAt + 3).peak(), silence, "the muted peak")
   const share = tape.cut(mutedAt + 3.5).level() / usual.cut(mutedAt + 3.5).level()
   assertBetween(0.95, share, 1.05, "the level afterward, over the usual level")
+})
+
+// Each of these ends while its sound can be heard.
+const sounds = {
+  async "every key at once"(page) {
+    for (const note of notes) await page.click(note)
+    await page.wait(0.1)
+  },
+  "the middle of a chorus": page => listenIntoChorus(page, 0.4),
+  "an echo": page => listenIntoChorus(page, 0.8),
+  async "the crickets"(page) {
+    await page.click("Just listen")
+    while ((await page.texts(".goodnight")).length === 0) await page.wait(0.1)
+    await page.wait(1.6)
+  },
+}
+
+for (const [name, begin] of Object.entries(sounds)) {
+  test(`Mute silences ${name} in a fifth of a second, from this tab or another`, async () => {
+    for (const mute of [page => page.click("Mute"), page => page.muteInAnotherTab()]) {
+      let mutedAt = 0
+      const tape = await record(dusk(5, upTheScale), async page => {
+        await begin(page)
+        await mute(page)
+        mutedAt = await page.time()
+        await page.wait(3)
+      })
+
+      assertBetween(0.002, tape.cut(mutedAt - 0.1, mutedAt).peak(), 1, "the peak before")
+      assertBetween(0, tape.cut(mutedAt + 0.2).peak(), silence, "the muted peak")
+    }
+  })
+}
+
+test("a page that's muted while sound is suspended is silent when it comes back", async () => {
+  const tape = await record(dusk(1), async page => {
+    await page.click("mi")
+    await page.wait(0.1)
+    await page.suspendSound()
+    await page.muteInAnotherTab()
+    await page.wait(1)
+    await page.tapBackground()
+    await page.wait(1)
+  })
+
+  assertBetween(0, tape.cut(0.1).peak(), silence, "the muted peak")
 })

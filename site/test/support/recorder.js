@@ -108,6 +108,13 @@ globalThis.recorder = (() => {
       await settle()
     },
 
+    async muteInAnotherTab() {
+      localStorage.muted = "true"
+      const change = { key: "muted", newValue: "true", storageArea: localStorage }
+      dispatchEvent(new StorageEvent("storage", change))
+      await settle()
+    },
+
     texts: selector => [...document.querySelectorAll(selector)].map(found => found.textContent),
 
     attribute: (selector, name) => document.querySelector(selector).getAttribute(name),
