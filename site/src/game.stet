@@ -26,6 +26,13 @@ pub live is_muted = @muting.value
 
 pub fn toggle_sound() { @muting.set(not @is_muted) }
 
+// The setting is shared, so it may be another tab that changes it.
+task follow_muting {
+  restart on @is_muted
+
+  Speaker.set_muted(@is_muted)
+}
+
 pub fn start_next_night() {
   @tonight = shelf.latest.next_night()
   @beads = []

@@ -6,6 +6,9 @@ import ./tune { Note }
 pub port Speaker {
   // A browser only allows sound after a press, so this is called during one.
   switch_on()
+
+  // Muting silences whatever has already begun.
+  set_muted(is_muted: Bool)
   chime(note: Note)
   hum(who: Who, note: Note)
   chirp()

@@ -26,7 +26,7 @@ table voice(who: Who) -> Voice {
 }
 
 // Whatever is connected to `input` is heard as if in the burrow.
-data Room { context: AudioContext, input: GainNode, output: AudioNode, echo_of_click: AudioBuffer }
+data Room { context: AudioContext, input: GainNode, output: GainNode, echo_of_click: AudioBuffer }
 
 var room: Room? = none
 
@@ -42,6 +42,14 @@ pub Synth is Speaker {
     // The browser may not have announced a suspension yet.
     drop_hums_if_suspended()
     resume()
+  }
+
+  // A short fade avoids a click, but on a stopped clock it would be heard when sound came back.
+  fn set_muted(self, is_muted: Bool) {
+    open = synth.room else return
+    volume = if is_muted { 0.0 } else { 1.0 }
+    fade_seconds = if audible_room() is none { 0.0 } else { 0.01 }
+    open.output.gain.set_target_at_time(volume, open.context.current_time, fade_seconds)
   }
 
   // A chime comes with a press, which has just asked for sound, so it's worth waiting for that.
@@ -125,12 +133,14 @@ fn build_room(context: AudioContext, echo_of_click: AudioBuffer) -> Room {
   limiter = DynamicsCompressorNode(context, threshold: -9, knee: 0, ratio: 20, attack: 0.001)
   echo = ConvolverNode(context, buffer: echo_of_click)
   echo_volume = GainNode(context, gain: 0.45)
+  output = GainNode(context)
   input.connect(limiter)
   input.connect(echo)
   echo.connect(echo_volume)
   echo_volume.connect(limiter)
-  limiter.connect(context.destination)
-  Room { context, input, output: limiter, echo_of_click }
+  limiter.connect(output)
+  output.connect(context.destination)
+  Room { context, input, output, echo_of_click }
 }
 
 // A room's echo of a single click is a hiss that dies away.

@@ -222,3 +222,17 @@ test("a page that's muted while sound is suspended is silent when it comes back"
 
   assertBetween(0, tape.cut(0.1).peak(), silence, "the muted peak")
 })
+
+test("Mute that's pressed twice at once leaves the sound on, even while it's suspended", async () => {
+  for (const isSuspended of [false, true]) {
+    const tape = await record(dusk(1), async page => {
+      await page.click("mi")
+      await page.ringOut(4)
+      if (isSuspended) await page.suspendSound()
+      for (const label of ["Mute", "Mute", "mi"]) await page.click(label)
+      await page.wait(1)
+    })
+
+    assertBetween(0.05, tape.cut(4, 4.3).level(), 0.3, "the level of the next chime")
+  }
+})
