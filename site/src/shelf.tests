@@ -1,7 +1,8 @@
 import json
-import test_tabs { BrowserTab, becomes_true, css, wait }
-import ./driving { SilentSpeaker, diary_before, open_night, type_tune }
+import test_tabs { BrowserTab, becomes_true, css, open_blank_tab, open_tab, wait }
+import ./driving { SilentSpeaker, diary_before, open_night, play_until_won, type_tune }
 import ./speaker { Speaker }
+import ./words
 
 with test_tabs, Speaker = SilentSpeaker {}
 
@@ -59,4 +60,33 @@ test "a tab that missed a new litter doesn't give it the old one's memories" {
   wait(2m)
   expect saved_in(tab) == newer
   expect tab.texts(css(".tally")) == ["Night {newer.nights.size + 1} · 0 of 6 asleep"]
+}
+
+const said = css(".bedside p")
+const unreadable_dusk = "The diary couldn't be read, so this is a new litter. {words.dusk(1)}"
+
+fn open_with_diary(text: Str) -> BrowserTab {
+  tab = open_blank_tab()
+  tab.store(:local, "diary", text)
+  tab.visit("/")
+  tab
+}
+
+test "dusk says that the diary couldn't be read until a night is won, and its text is kept" {
+  tab = open_with_diary("\{")
+  expect tab.texts(said) == [unreadable_dusk]
+  tab.click("Mute")
+  tab.reload()
+  expect tab.texts(said) == [unreadable_dusk] and tab.stored(:local, "diary") == "\{"
+  play_until_won(tab)
+  tab.click("On to night 2")
+  expect tab.texts(said) == [words.dusk(2)] and tab.stored(:local, "diary.unread") == "\{"
+  tab.click("Diary")
+  tab.click("Start again with a new litter")
+  tab.click("Start again")
+  expect tab.texts(said) == [words.dusk(1)]
+}
+
+test "a first visit says nothing of the diary" {
+  expect open_tab("/").texts(said) == [words.dusk(1)]
 }
