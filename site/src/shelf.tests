@@ -90,3 +90,41 @@ test "dusk says that the diary couldn't be read until a night is won, and its te
 test "a first visit says nothing of the diary" {
   expect open_tab("/").texts(said) == [words.dusk(1)]
 }
+
+test "dusk says so whenever a damaged diary has given a new litter, and at no other time" {
+  good = json.encode(diary_before(3))
+  damaged = each(
+    "",
+    "null",
+    `{"nights":[],"memories":[]}`,
+    good.first_bytes(good.size - 1),
+    good.replace("[0,", "[101,"),
+    good.replace(`"seconds":`, `"seconds":-`),
+  )
+
+  tab = open_with_diary(damaged)
+  expect tab.texts(said) == [unreadable_dusk]
+  tab.store(:local, "diary", good)
+  expect tab.texts(said) == [words.dusk(3)]
+
+  // A tab that's open keeps the litter that it has, so that one isn't called new.
+  tab.store(:local, "diary", damaged)
+  expect tab.texts(said) == [words.dusk(3)]
+  tab.reload()
+  expect tab.texts(said) == [unreadable_dusk]
+}
+
+test "later dusks don't say so, even if nothing can be saved over the damaged diary" {
+  tab = open_with_diary("\{")
+  tab.set_storage_full(true)
+  expect tab.texts(said) == [unreadable_dusk]
+  play_until_won(tab)
+  tab.click("On to night 2")
+  expect tab.texts(said) == [words.dusk(2)]
+  tab.click("Diary")
+  tab.click("Start again with a new litter")
+  tab.click("Start again")
+  expect tab.texts(said) == [words.dusk(1)]
+  tab.reload()
+  expect tab.texts(said) == [unreadable_dusk]
+}
