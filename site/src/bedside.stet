@@ -3,6 +3,7 @@ import ./advice { advice }
 import ./diary
 import ./game
 import ./night { breath }
+import ./shelf
 import ./words
 
 pub view Bedside() {
@@ -18,7 +19,10 @@ pub view Bedside() {
 }
 
 view Dusk() {
-  <p>{words.dusk(game.tonight.number)}</p>
+  <p>
+    if shelf.is_lost { "The diary couldn't be read, so this is a new litter. " }
+    {words.dusk(game.tonight.number)}
+  </p>
   if breath(game.tonight.number) is none {
     <button class="primary" autofocus on.click={game.begin()}>"Just listen"</button>
   }

@@ -9,6 +9,10 @@ live saved = storage.slot("diary", Diary(), on.outside_change: game.start_next_n
 
 pub live latest = @saved.value
 
+// The saved text can also be unreadable while this tab has a diary of its own, if a save failed or
+// the damage came later.
+pub live is_lost = @saved.is_unreadable and @saved.found is none
+
 pub fn record(night: Night) {
   claim Diary.record(night: night) called
 
