@@ -48,3 +48,17 @@ test "an arrow points at the note that comes second" {
   tip = tab.bounding_box(css(".arrow .tip"))
   expect tip.y < tab.bounding_box(css(".chart text", text: "re")).y
 }
+
+test "a dialog doesn't end the phrase, so the notes on either side of it make a step" {
+  tab = open_tab("/")
+  type_tune(tab, "d")
+  tab.click("How to play")
+  wait(10s)
+  tab.click("Close")
+  type_tune(tab, "f")
+  for name in ["Moss", "Pip", "Clover", "Thimble", "Bramble", "Wren"] {
+    tab.click("About {name}")
+    expect tab.count(css(".arrow")) == 1 and tab.count(css("#step-mi-to-sol:not(.expected)")) == 1
+    tab.click("Close")
+  }
+}
