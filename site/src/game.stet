@@ -9,6 +9,12 @@ import ./tune { Note }
 
 pub var tonight = shelf.latest.next_night()
 
+// The night as its dusk, or its latest note or tick, left it. Night's own claims only cover its
+// methods, and this one covers any other code, since the tests check it after every event.
+var as_last_left = @tonight
+
+tested claim @tonight == @as_last_left
+
 pub live nights_won = shelf.latest.nights
 pub var beads: List<Bead> = []
 
@@ -19,7 +25,11 @@ pub type Sheet = profile(Who) | help | diary
 
 pub var open_sheet: Sheet? = none
 
-pub fn show(sheet: Sheet?) { @open_sheet = sheet }
+pub fn show(sheet: Sheet?) {
+  claim identical(@tonight, old @tonight)
+
+  @open_sheet = sheet
+}
 
 live muting = storage.slot("muted", false)
 pub live is_muted = @muting.value
@@ -35,6 +45,7 @@ task follow_muting {
 
 pub fn start_next_night() {
   @tonight = shelf.latest.next_night()
+  @as_last_left = @tonight
   @beads = []
   @has_begun = false
 }
@@ -76,6 +87,7 @@ fn perform(made: Sound?) {
 
   claim before speaker.sound_out(sound) { made == sound and not speaker.sound_out called }
 
+  @as_last_left = @tonight
   sound = made else return
   @beads.push(Bead { place: @tonight.notes_so_far(), sound })
   if @beads.size > most_beads { _ = @beads.remove(0) }

@@ -1,5 +1,12 @@
-import test_tabs { becomes_true, css, open_blank_tab, open_tab, wait }
-import ./driving { SilentSpeaker, chimes, meters, open_night, type_tune, play_until_won }
+import json
+import random
+import test_tabs { BrowserTab, becomes_true, css, open_blank_tab, open_tab, role, wait }
+import ./advice { advice }
+import ./driving {
+  SilentSpeaker, chimes, diary_before, meters, open_night, type_tune, play_until_won,
+}
+import ./helpers
+import ./words
 
 with test_tabs, Speaker = SilentSpeaker {}
 
@@ -117,4 +124,48 @@ test "the crickets are heard once all six sleep, unless the page is muted" {
   expect Speaker.chirp.calls.is_empty()
   wait(2m)
   expect Speaker.chirp.calls.size == chirps and Speaker.hum.calls.is_empty() == is_silenced
+}
+
+// Presses Mute, or opens one of the dialogs for a while and closes it.
+fn interrupt(tab: BrowserTab, edit rng: random.Rng) {
+  someone = words.name(Who.all[rng.below(6)])
+  button = ["Mute", "How to play", "Diary", "About {someone}"][rng.below(4)]
+  tab.click(role(:button, button))
+  if button == "Mute" { return }
+  if tab.count(css("dialog .share")) > 0 {
+    tab.click("Start again with a new litter")
+    if rng.below(2) == 0 { tab.press("escape") } else { tab.click("Keep this litter") }
+  }
+
+  wait(5s)
+  if rng.below(2) == 0 { tab.press("escape") } else { tab.click("Close") }
+}
+
+test "a night that's interrupted again and again goes just as its notes and ticks alone say" {
+  set_time_limit(120s)
+  number = each(1, 2, 5)
+  var rng = random.new(number), diary = diary_before(number), night = diary.next_night()
+  tab = open_night(number)
+  interrupt(tab, edit rng)
+  for at in 0..200 {
+    note = helpers.surprise_for(night) else helpers.lullaby[at % 5]
+    tab.press("{Int(note) + 1}")
+    _ = night.play(note)
+
+    // The first notes are rushed, slow or left to the litter, and the rest win the night.
+    ticks = if at < 12 { [2, 25, 25, 25, 25, 60][at % 6] } else { 9 }
+    early = rng.below(ticks)
+    for stretch in [early, ticks - early] {
+      wait(100ms * stretch)
+      helpers.pass_time(edit night, stretch)
+      interrupt(tab, edit rng)
+      expect tab.texts(css(".mood")) == night.litter.map(one => copy words.mood(one).label)
+      expect night.is_won() or tab.texts(css(".bedside p")) == [advice(night)]
+    }
+
+    if night.is_won() { break }
+  }
+
+  diary.record(night)
+  expect night.is_won() and tab.stored(:local, "diary") == json.encode(diary)
 }

@@ -21,7 +21,7 @@ pub fn play_slowly(edit night: Night, notes: [Note]) {
 }
 
 // A note that someone who's fidgeting wouldn't expect now.
-fn surprise_for(night: Night) -> Note? {
+pub fn surprise_for(night: Night) -> Note? {
   fidgeter = try night.litter.first_where(youngster => youngster.is_fidgeting())
   from = try night.last_note
   Note.all.min_by(to => fidgeter.memory.strength(Step { from, to }))
