@@ -85,9 +85,9 @@ test("a chorus that was cut off isn't heard when a tap brings sound back", async
   assertBetween(0, tape.cut(cutAt).peak(), silence, "the peak afterward")
 })
 
-// Each of these is how the page could learn of the suspension, and how long that may last.
+// The ways in which the page may learn of a suspension, and the seconds for which one lasts.
 const suspensions = [
-  { name: "announced, and ends by itself", isAnnounced: true, end: "restoreSound", gaps: [0, 0.2, 1.3] },
+  { name: "announced", isAnnounced: true, end: "restoreSound", gaps: [0, 0.2, 1.3] },
   { name: "ended by a tap", isAnnounced: false, end: "tapBackground", gaps: [0, 0.2, 1.3] },
   { name: "never announced", isAnnounced: false, end: "restoreSound", gaps: [0.8, 1.3] },
 ]
@@ -159,7 +159,7 @@ test("a key that brings sound back chimes in full, and without the chorus", asyn
   }
 })
 
-test("Mute silences a chorus in a fifth of a second, and later hums are heard as usual", async () => {
+test("Mute silences a chorus in a fifth of a second, and later hums sound as usual", async () => {
   let mutedAt = 0
   const perform = isMuted => async page => {
     await listenIntoChorus(page, 0.1)
@@ -223,7 +223,7 @@ test("a page that's muted while sound is suspended is silent when it comes back"
   assertBetween(0, tape.cut(0.1).peak(), silence, "the muted peak")
 })
 
-test("Mute that's pressed twice at once leaves the sound on, even while it's suspended", async () => {
+test("two quick presses of Mute leave the sound on, even while it's suspended", async () => {
   for (const isSuspended of [false, true]) {
     const tape = await record(dusk(1), async page => {
       await page.click("mi")
