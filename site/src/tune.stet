@@ -1,4 +1,5 @@
 // The notes that a lullaby is made of.
+import json { Json }
 
 // The scale is pentatonic, so that no tune can sound sour.
 pub table Note | hertz: F64 {
@@ -8,6 +9,8 @@ pub table Note | hertz: F64 {
   sol          | 392.00
   la           | 440.00
 }
+
+pub Note is Json
 
 // One note following another. A step is the thing that a youngster learns.
 pub data Step { from: Note, to: Note }
