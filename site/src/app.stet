@@ -8,6 +8,7 @@ import ./garland { Garland }
 import ./keys { Keys }
 import ./litter { Litter }
 import ./memory { Memory }
+import ./music_box
 import ./night { Night }
 import ./scenery { Earth, Sky }
 import ./sheets { Sheets }
@@ -28,7 +29,7 @@ claim before Speaker.hum(who, note) {
 
 claim never uses Speaker.hum except [speaker.sound_out]
 claim never uses synth.throat except [Speaker.hum]
-claim never uses Speaker.chime except [speaker.sound_out]
+claim never uses Speaker.chime except [speaker.sound_out, music_box.chime]
 claim never uses speaker.sound_out except [game.perform]
 claim never uses game.perform except [game.play, game.tick]
 
@@ -81,6 +82,7 @@ view Tools() {
     <Tool label="How to play" on.click={game.show(:help)}>
       <Icon name={icons.circle_question_mark}/>
     </Tool>
+    <Tool label="Songbook" on.click={game.show(:songbook)}><Icon name={icons.music}/></Tool>
     <Tool label="Diary" on.click={game.show(:diary)}><Icon name={icons.book_open}/></Tool>
     <Tool label="Mute" aria-pressed={game.is_muted} on.click={game.toggle_sound()}>
       <Icon name={if game.is_muted { icons.volume_x } else { icons.volume_2 }}/>

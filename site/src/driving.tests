@@ -11,6 +11,7 @@ pub data SilentSpeaker {}
 
 pub SilentSpeaker is Speaker {
   fn switch_on(self) {}
+  fn is_audible(self) -> Bool { true }
   fn set_muted(self, _is_muted: Bool) {}
   fn chime(self, _note: Note) {}
   fn hum(self, _who: Who, _note: Note) {}

@@ -21,7 +21,7 @@ pub var beads: List<Bead> = []
 // The clock waits at dusk until the player is ready.
 pub var has_begun = false
 
-pub type Sheet = profile(Who) | help | diary
+pub type Sheet = profile(Who) | help | diary | songbook
 
 pub var open_sheet: Sheet? = none
 

@@ -4,6 +4,7 @@ import widgets/dialog
 import ./game
 import ./history { History }
 import ./profile { Profile }
+import ./songbook { Songbook }
 import ./words
 
 pub view Sheets() {
@@ -13,6 +14,7 @@ pub view Sheets() {
     </Sheet>
     some(:help) => <Sheet title="How to play"><Help/></Sheet>
     some(:diary) => <Sheet title="Diary"><History/></Sheet>
+    some(:songbook) => <Sheet title="Songbook"><Songbook/></Sheet>
     none => {}
   }
   <dialog.ConfirmDialog/>

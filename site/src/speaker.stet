@@ -7,6 +7,9 @@ pub port Speaker {
   // A browser only allows sound after a press, so this is called during one.
   switch_on()
 
+  // This is false until then, and while the browser has sound suspended.
+  is_audible() -> Bool
+
   // Muting silences whatever has already begun.
   set_muted(is_muted: Bool)
   chime(note: Note)

@@ -44,6 +44,8 @@ pub Synth is Speaker {
     resume()
   }
 
+  fn is_audible(self) -> Bool { audible_room() is not none }
+
   // A short fade avoids a click, but on a stopped clock it would be heard when sound came back.
   fn set_muted(self, is_muted: Bool) {
     open = synth.room else return

@@ -236,3 +236,20 @@ test("two quick presses of Mute leave the sound on, even while it's suspended", 
     assertBetween(0.05, tape.cut(4, 4.3).level(), 0.3, "the level of the next chime")
   }
 })
+
+test("the notes that Listen missed aren't heard when suspended sound comes back", async () => {
+  let cutAt = 0
+  const tape = await record(dusk(1), async page => {
+    await page.click("Songbook")
+    await page.click("Listen to Over the Hill")
+    await page.ringOut(4)
+    await page.suspendSound()
+    cutAt = await page.time()
+    await page.wait(10)
+    await page.tapBackground()
+    await page.wait(2)
+  })
+
+  assertBetween(0.05, tape.cut(0, 0.1).level(), 0.3, "the level of the first note")
+  assertBetween(0, tape.cut(cutAt).peak(), silence, "the peak afterward")
+})

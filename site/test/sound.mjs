@@ -23,6 +23,22 @@ test("each key chimes at once, at its own pitch, and dies away", async () => {
   }
 })
 
+test("Listen plays a song's notes at their pitches, as the page's first sound", async () => {
+  const tape = await record(dusk(1), async page => {
+    await page.click("Songbook")
+    await page.click("Listen to Over the Hill")
+    await page.wait(11)
+  })
+
+  for (const [place, note] of "do re mi sol la sol mi re".split(" ").entries()) {
+    const chime = tape.cut(place * 0.9, place * 0.9 + 0.3)
+    assertBetween(0.03, chime.level(), 0.3, `the level of note ${place + 1}`)
+    assertPitch(chime, hertzOf(note), `note ${place + 1}`)
+  }
+
+  assertBetween(0, tape.cut(10).peak(), silence, "the peak once the song is over")
+})
+
 test("hammering every key doesn't overload the loudspeaker", async () => {
   const tape = await record(dusk(1), async page => {
     for (let round = 0; round < 20; round += 1) {

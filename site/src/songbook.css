@@ -1,0 +1,15 @@
+.songs { margin: 0; padding: 0; list-style: none }
+
+li {
+  display: grid;
+  grid-template-columns: minmax(0, 1fr) auto;
+  align-items: center;
+  gap: 0.35rem 0.5rem;
+  margin: 0;
+  padding: 0.6rem 0;
+  border-bottom: 1px solid #6b493080;
+}
+
+.name { font: 700 1.1rem/1.2 var(--font-heading); overflow-wrap: anywhere }
+.notes { grid-area: 2 / 1 / auto / -1 }
+.buttons { display: flex; gap: 0.25rem }
