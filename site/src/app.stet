@@ -47,10 +47,18 @@ claim never uses Youngster.tick except [Night.tick]
 claim never uses Memory.learn except [Youngster.hear]
 
 // The saved diary only changes by a night that's won, or by a new litter that's confirmed. The
-// Mute button saves too, and that its slot has a different key is only tested.
-claim never uses Storage.set except [shelf.record, shelf.erase, game.toggle_sound]
+// songbook and the Mute button save too, and that their slots have other keys is only tested.
+claim never uses Storage.set except [
+  shelf.record,
+  shelf.erase,
+  shelf.add_song,
+  shelf.remove_song,
+  game.toggle_sound,
+]
+
 claim before shelf.record(night) { night.is_won() }
 claim before shelf.erase() { dialog.confirm returned true }
+claim before shelf.remove_song(_) { dialog.confirm returned true }
 
 view Page() {
   // A finger only counts as permission to make sound once it's lifted.

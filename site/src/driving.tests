@@ -69,3 +69,10 @@ pub fn play_until_won(tab: BrowserTab) {
     at += 1
   }
 }
+
+// Fills in the form of an open songbook, and saves it.
+pub fn write_song(tab: BrowserTab, name: Str, notes: Str = "la sol mi") {
+  for note in notes.words() { tab.click("Add {note}") }
+  tab.type("Name", name)
+  tab.click("Save song")
+}

@@ -1,8 +1,12 @@
-// The diary as the browser keeps it. The slot is private, so these are the only ways to change it.
+// The diary and the songbook as the browser keeps them. The slots are private, so these are the
+// only ways to change them.
 import storage
+import uuid
+import ./book { Book }
 import ./diary { Diary }
 import ./game
 import ./night { Night }
+import ./tune { Note }
 
 // If another tab finishes a night, this one moves on to the next as well.
 live saved = storage.slot("diary", Diary(), on.outside_change: game.start_next_night())
@@ -20,3 +24,16 @@ pub fn record(night: Night) {
 }
 
 pub fn erase() { @saved.set(Diary()) }
+
+live saved_book = storage.slot("songbook", Book())
+
+pub live songbook = @saved_book.value
+pub live is_songbook_lost = @saved_book.is_unreadable and @saved_book.found is none
+
+pub fn add_song(name: Str, notes: [Note]) {
+  // A count would start again if the book were lost, and give a new song an old one's progress.
+  id = "{uuid.v4(Random.bytes(16))}"
+  @saved_book.change(it => it.add(id, name, notes))
+}
+
+pub fn remove_song(id: Str) { @saved_book.change(it => it.remove(id)) }

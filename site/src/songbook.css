@@ -1,3 +1,4 @@
+p { margin: 0 0 0.4rem; color: var(--dim); overflow-wrap: anywhere }
 .songs { margin: 0; padding: 0; list-style: none }
 
 li {

@@ -1,6 +1,7 @@
-import test_tabs { BrowserTab, css, open_tab, wait }
-import ./driving { SilentSpeaker, chimes, type_tune }
+import test_tabs { BrowserTab, css, open_blank_tab, open_tab, role, wait }
+import ./driving { SilentSpeaker, chimes, type_tune, write_song }
 import ./speaker { Speaker }
+import ./words
 
 with test_tabs, Speaker = SilentSpeaker {}
 
@@ -49,4 +50,117 @@ test "a note chimes every 0.9 seconds, until another song starts or the book clo
   tab.click("Songbook")
   wait(30s)
   expect chimes() == "do re mi mi re"
+}
+
+fn is_at_first_dusk(tab: BrowserTab) -> Bool {
+  tab.texts(css(".bedside p")) == [words.dusk(1)] and tab.count(css(".bead")) == 0
+}
+
+test "a song is written on keys that chime, and is there after a reload and in a second tab" {
+  (tab, second) = (open_book(), open_book())
+  for button in ["Add la", "Add do", "Undo", "Add sol", "Add mi"] { tab.click(button) }
+  for letter in ["d", "a", "s", "g", "1"] { tab.press_in("Name", letter) }
+  tab.type("Name", " Dad's song ")
+  tab.press_in("Name", "enter")
+  expect chimes() == "la do sol mi" and tab.is_visible("Dad's song is in the book.")
+  expect tab.value("Name") == "" and tab.count(css(".draft li")) == 0
+  tab.click("Close")
+  wait(10s)
+  expect is_at_first_dusk(tab) and tab.stored(:local, "diary") is none
+  tab.reload()
+  tab.click("Songbook")
+  for one in [tab, second] {
+    expect names_in(one) == first_names + ["Dad's song"]
+    expect one.texts(css(".song .stave"))[3] == "la sol mi"
+  }
+}
+
+test "the book's keys are silent on a muted page" {
+  tab = open_tab("/")
+  tab.click("Mute")
+  tab.click("Songbook")
+  write_song(tab, "Dad's song")
+  expect chimes() == "" and names_in(tab).size == 4
+}
+
+test "a refusal says why, and keeps what was written" {
+  (name, notes, reason) = each(
+    (" little burrow ", "la sol mi", "The book already has a song with that name."),
+    ("", "la sol mi", "A song needs a name."),
+    ("abcdefghijklmnopqrstuvwxy", "la sol mi", "A name can have at most 24 characters."),
+    ("Two", "la sol", "A song needs at least 3 notes."),
+  )
+
+  tab = open_book()
+  write_song(tab, name, notes)
+  expect tab.texts(css(".refusal")) == [reason] and names_in(tab) == first_names
+  expect tab.value("Name") == name and tab.texts(css(".draft")) == [notes]
+}
+
+test "a seventeenth note is refused" {
+  tab = open_book()
+  for _ in 0..16 { tab.click("Add do") }
+  expect tab.count(css(".refusal")) == 0
+  tab.click("Add la")
+  expect tab.texts(css(".refusal")) == ["A song can have at most 16 notes."]
+  expect tab.texts(css(".draft li")) == List.filled(16, "do") and not chimes().contains("la")
+  tab.click("Undo")
+  expect tab.count(css(".refusal")) == 0
+}
+
+test "a thirteenth song is refused, even in a tab that missed the twelfth" {
+  tab = open_book()
+  for number in 4..=11 { write_song(tab, "Song {number}") }
+  of_eleven = tab.stored(:local, "songbook") else panic("nothing is saved")
+  write_song(tab, "Song 12")
+  if each(false, true) {
+    of_twelve = tab.stored(:local, "songbook") else panic("nothing is saved")
+    tab.store(:local, "songbook", of_eleven)
+    tab.store(:local, "songbook", of_twelve, is_heard: false)
+    expect names_in(tab).size == 11
+  }
+
+  write_song(tab, "Song 13")
+  expect tab.texts(css(".refusal"))
+    == ["The book is full, at 12 songs. Remove one of yours to make room."]
+  expect names_in(tab).size == 12 and names_in(tab)[11] == "Song 12"
+}
+
+test "only my own songs can be removed, and only after a yes" {
+  tab = open_book()
+  write_song(tab, "Dad's song")
+  expect tab.count(css("[aria-label^=Remove]")) == 1
+  tab.click("Remove Dad's song")
+  if each(false, true) { tab.press("escape") } else { tab.click("Keep it") }
+  expect names_in(tab).size == 4
+  tab.click("Listen to Dad's song")
+  tab.click("Remove Dad's song")
+  tab.click("Remove")
+  wait(5s)
+  expect names_in(tab) == first_names and names_in(open_book()) == first_names
+  expect chimes() == "la sol mi la"
+}
+
+test "no letter reaches the burrow from the book, even once the focused button has gone" {
+  (tab, second) = (open_book(), open_book())
+  write_song(tab, "Dad's song")
+  tab.focus("Listen to Dad's song")
+  remover = if each(false, true) { tab } else { second }
+  remover.click("Remove Dad's song")
+  remover.click("Remove")
+  type_tune(tab, "df")
+  tab.click("Close")
+  expect chimes() == "la sol mi" and is_at_first_dusk(tab)
+}
+
+test "a book that can't be read says so, and its text is kept" {
+  damaged = each("\{", `{"own_songs":[{"id":"a","name":"Empty","notes":[]}]}`)
+  tab = open_blank_tab()
+  tab.store(:local, "songbook", damaged)
+  tab.visit("/")
+  tab.click("Songbook")
+  expect tab.texts(css(".lost")) == ["The songbook couldn't be read, so this is a new one."]
+  expect names_in(tab) == first_names
+  write_song(tab, "Dad's song")
+  expect tab.count(css(".lost")) == 0 and tab.stored(:local, "songbook.unread") == damaged
 }

@@ -1,6 +1,8 @@
 // What the page says about the youngsters and their nights.
+import ./book { Refusal, longest_name, most_songs }
 import ./cast { Who }
 import ./diary { Entry }
+import ./song { fewest_notes, most_notes }
 import ./youngster { Reaction, Youngster }
 
 pub table name(who: Who) -> Str {
@@ -87,4 +89,13 @@ pub table temperament(who: Who) -> Str {
   :thimble => "Melts at a familiar step, but jumps at a strange one. A surprise sets Thimble back further than anyone."
   :bramble => "Isn't tired, thank you. Bramble settles slowest of all, and needs a surprise after eight familiar steps."
   :wren    => "Drops off easily enough, but never for long. Wren spends half of each nap stirring."
+}
+
+pub table refusal(reason: Refusal) -> Text {
+  :book_is_full   => "The book is full, at {most_songs} songs. Remove one of yours to make room."
+  :no_name        => "A song needs a name."
+  :long_name      => "A name can have at most {longest_name} characters."
+  :name_is_taken  => "The book already has a song with that name."
+  :too_few_notes  => "A song needs at least {fewest_notes} notes."
+  :too_many_notes => "A song can have at most {most_notes} notes."
 }
