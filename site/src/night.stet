@@ -1,6 +1,7 @@
 // One night in the burrow, from the first note until all six are asleep.
 import ./cast { Points, Who, full_drowsiness, ticks_a_second }
 import ./memory { Memory }
+import ./practice { Practice }
 import ./promises {
   followed_fairly, hummed_fairly, is_fair, is_soothed_only_by_steps, is_taken_alone, learned_fairly,
   slept_fairly, soothed_fairly,
@@ -42,6 +43,8 @@ pub type Night {
   pub readonly litter: List<Youngster>,
   // What they knew when the night began, by which a diary can tell that it's one of its own.
   pub readonly memories_at_dusk: [Memory; 6],
+  // This is none on a night with no song.
+  pub readonly practice: Practice?,
   // The latest note of the phrase, from which the next one will make a step.
   pub readonly last_note: Note? = none,
   pub readonly ticks: Size = 0,
@@ -72,14 +75,15 @@ pub type Night {
     if old @is_won() { identical(self, old self) }
   }
 
-pub fn Night.new(number: NightNumber, memories: [Memory; 6]) -> Night {
+pub fn Night.new(number: NightNumber, memories: [Memory; 6], practice: Practice? = none) -> Night {
+  claim result.practice == practice
   claim result.last_note is none and result.memories_at_dusk == memories
   claim every place, youngster in result.litter {
     youngster.is_awake() and not youngster.caught_last_note and youngster.memory == memories[place]
   }
 
   litter = Who.all.map(who => Youngster(who, memories[Int(who)], drowsiness_at_dusk(who, number)))
-  Night { number, litter, memories_at_dusk: memories }
+  Night { number, litter, memories_at_dusk: memories, practice }
 }
 
 // Bedtime becomes a habit over the first five nights.
@@ -97,6 +101,10 @@ pub fn Night.is_won(self) -> Bool {
   claim result == every who: Who { @youngster(who).is_asleep() }
 
   @litter.all(youngster => youngster.is_asleep())
+}
+
+pub fn Night.due_note(self) -> Note? {
+  if @is_won() { none } else { @practice?.due() }
 }
 
 // Once the night is won, the keys make no sound, and nothing can wake the litter.
@@ -167,6 +175,7 @@ pub fn Night.tick(edit self) -> Sound? {
   // The end of a phrase takes a tick of its own, and the next phrase can open at the one after.
   if is_silent and @last_note is not none {
     @last_note = none
+    if edit @practice is some(practice) { practice.end_phrase() }
     return none
   }
 
@@ -239,6 +248,7 @@ fn Night.sound(edit self, turn: Turn, lead: Who? = none) -> Sound {
   voices = Who.all.filter(who => who == lead or singing.joins_in(@youngster(who), turn, @number))
   sound = Sound { turn, is_played: lead is none, voices }
   for edit youngster in @litter { take_part(edit youngster, sound) }
+  if edit @practice is some(practice) { practice.hear(turn, sound.is_played) }
 
   @last_note = turn.note
   @rest = 0

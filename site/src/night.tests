@@ -1,4 +1,5 @@
 import ./helpers { first_night, lullaby, pass_time, play_slowly, play_to_the_end }
+import ./song { first_songs }
 
 test "a short tune with a few surprises wins the first night" {
   var night = first_night()
@@ -42,4 +43,12 @@ test "drowsiness wears off in silence" {
   var night = first_night()
   pass_time(edit night, 59)
   expect night.youngster(:moss).drowsiness == 70
+}
+
+test "the end of a phrase goes back to the song's first note" {
+  (gap, due) = each((39, Note.sol), (40, Note.mi))
+  var night = Night(1, helpers.blank_memories, practice: Practice(first_songs[0], :played(0)))
+  _ = night.play(:mi)
+  pass_time(edit night, gap)
+  expect night.due_note() == due
 }
