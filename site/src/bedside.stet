@@ -39,7 +39,7 @@ view Goodnight() {
         "All six are asleep."
       }
     </h2>
-    <p>{words.summary(@entry)}</p>
+    <p>{words.summary(@entry, game.tonight.number)}</p>
   </div>
   <button class="primary" autofocus on.click={game.start_next_night()}>
     "On to night {game.tonight.number + 1}"

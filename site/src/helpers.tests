@@ -1,4 +1,5 @@
 // A simulated player, for the tests of whole nights.
+import ./advice { has_star }
 import ./memory { Memory }
 import ./night { Night }
 import ./tune { Note, Step }
@@ -38,6 +39,23 @@ pub fn play_to_the_end(edit night: Night, tune: [Note]) {
       play_slowly(edit night, [tune[at % tune.size]])
       at += 1
     }
+  }
+}
+
+// The due key, unless only other keys have a star, and then the lowest of those.
+pub fn key_to_follow(night: Night) -> Note {
+  due = night.due_note() else panic("no note is due")
+  if has_star(due, night) {
+    due
+  } else {
+    Note.all.first_where(note => has_star(note, night)) else due
+  }
+}
+
+pub fn follow_to_the_end(edit night: Night) {
+  while not night.is_won() {
+    expect night.ticks < 3000
+    play_slowly(edit night, [key_to_follow(night)])
   }
 }
 

@@ -27,7 +27,7 @@ view Line(number: Int, entry: Entry) {
       <div class="yours" style.flex-grow={entry.notes_played}></div>
       <div class="theirs" style.flex-grow={entry.notes_carried}></div>
     </div>
-    <small>{words.summary(entry)}</small>
+    <small>{words.summary(entry, number)}</small>
   </li>
 }
 

@@ -1,7 +1,7 @@
 // One night in the burrow, from the first note until all six are asleep.
 import ./cast { Points, Who, full_drowsiness, ticks_a_second }
 import ./memory { Memory }
-import ./practice { Practice }
+import ./practice { Practice, Progress }
 import ./promises {
   followed_fairly, hummed_fairly, is_fair, is_soothed_only_by_steps, is_taken_alone, learned_fairly,
   slept_fairly, soothed_fairly,
@@ -105,6 +105,13 @@ pub fn Night.is_won(self) -> Bool {
 
 pub fn Night.due_note(self) -> Note? {
   if @is_won() { none } else { @practice?.due() }
+}
+
+// A round of theirs only makes tonight's song by heart once the night is won.
+pub fn Night.song_progress(self) -> Progress? {
+  practice = try @practice
+  is_newly_by_heart = practice.progress == :taught and practice.is_sung_unaided and @is_won()
+  if is_newly_by_heart { :by_heart(@number) } else { practice.progress }
 }
 
 // Once the night is won, the keys make no sound, and nothing can wake the litter.

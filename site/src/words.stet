@@ -71,7 +71,13 @@ pub table dusk(night_number: Int) -> Text {
   else => "The lullaby is theirs now. Listen, play along, or teach them a new one."
 }
 
-pub fn summary(entry: Entry) -> Text {
+pub fn summary(entry: Entry, night_number: Int) -> Text {
+  sung = entry.song else return time_and_notes(entry)
+  news = if sung.progress == :by_heart(night_number) { " They know it by heart!" } else { "" }
+  "{time_and_notes(entry)} The song was {sung.name}.{news}"
+}
+
+fn time_and_notes(entry: Entry) -> Text {
   time = "{entry.seconds / 60}:{(entry.seconds % 60).zero_pad(2)}"
   played = entry.notes_played.with_noun("note", "notes")
   if entry.notes_carried == 0 { return "It took {time}, and you played {played}." }
