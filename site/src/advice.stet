@@ -29,6 +29,7 @@ pub fn has_star(note: Note, night: Night) -> Bool {
 // The marks on a key in words, for those who can't see them.
 pub fn marks_in_words(note: Note, night: Night) -> Text? {
   var sentences = List<Text>()
+  if night.due_note() == note { sentences.push("Next in the song.") }
   for (verb, reaction) in [("Surprises", Reaction.delighted), ("Soothes", Reaction.soothed)] {
     marked = who_would_be(reaction, note, night)
     if not marked.is_empty() { sentences.push("{verb} {words.names(marked)}.") }

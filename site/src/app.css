@@ -6,6 +6,8 @@ h1 { margin: 0; font-size: clamp(1.25rem, min(3vw, 5dvh), 2.4rem); font-style: i
 .tally { margin: 0; color: var(--moonlight) }
 
 main { display: grid; grid-template: 1fr auto / minmax(0, 1fr); gap: 0.5rem; padding-bottom: clamp(0.8rem, 2.5dvh, 2rem) }
+/* The nests give up the height that the song takes. */
+.has-song { --song-room: 3rem }
 .burrow { position: relative; display: grid; grid-template-columns: minmax(0, 1fr); align-content: space-evenly; padding: clamp(0.6rem, 4dvh - 1rem, 2rem) clamp(0.6rem, 6vw, 9rem) }
 .keyboard { padding: 0 0.6rem }
 
@@ -21,5 +23,9 @@ main { display: grid; grid-template: 1fr auto / minmax(0, 1fr); gap: 0.5rem; pad
 @media (max-height: 560px) {
   header { height: 3.2rem; padding-top: 0.2rem }
   hgroup { display: flex; align-items: baseline; gap: 1rem }
+  .has-song { --song-room: 1.4rem }
   main { padding-bottom: 0.6rem; gap: 0.2rem }
 }
+
+/* Here the nests are already as small as they can be, so the song takes the garland's place. */
+@media (max-width: 700px) and (max-height: 760px) { .has-song { --garland-display: none; --song-room: 0rem } }

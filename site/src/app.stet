@@ -13,6 +13,7 @@ import ./night { Night }
 import ./scenery { Earth, Sky }
 import ./sheets { Sheets }
 import ./shelf
+import ./songline { Songline }
 import ./speaker { Speaker }
 import ./synth { Synth }
 import ./youngster { Youngster }
@@ -53,6 +54,7 @@ claim never uses Storage.set except [
   shelf.erase,
   shelf.add_song,
   shelf.remove_song,
+  shelf.choose_song,
   game.toggle_sound,
 ]
 
@@ -71,14 +73,14 @@ view Page() {
       </hgroup>
       <Tools/>
     </header>
-    <main>
+    <main class.has-song={game.tonight.practice is not none}>
       <div class="burrow">
         <Earth sleepers={game.tonight.sleepers()}/>
         <Garland beads={game.beads}/>
         <Litter night={game.tonight} on.choose={game.show(:profile(value))}/>
         <Bedside/>
       </div>
-      <div class="keyboard"><Keys/></div>
+      <div class="keyboard"><Songline night={game.tonight}/><Keys/></div>
     </main>
     <Sheets/>
     <tooltips.Tooltips/>

@@ -10,7 +10,7 @@
   text-align: center;
 }
 
-p { max-width: 44rem; margin: 0; font: 1.25rem/1.3 var(--font-heading); text-wrap: balance }
+p { max-width: 44rem; margin: 0; font: 1.25rem/1.3 var(--font-heading); text-wrap: balance; overflow-wrap: anywhere }
 h2 { margin: 0; font: italic 400 1.9rem/1.2 var(--font-heading); color: var(--lamp) }
 .goodnight p { font-size: 1.05rem }
 .goodnight { animation: appear 1.5s }

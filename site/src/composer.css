@@ -2,7 +2,7 @@
 h3 { margin: 0; font: italic 400 1.35rem/1.2 var(--font-heading); color: var(--lamp) }
 p { margin: 0; color: var(--dim); overflow-wrap: anywhere }
 .refusal { color: #ffb39f; font-weight: 700 }
-.draft { min-height: 1.5rem }
+.draft, .message { min-height: 1.5rem }
 
 .small-keys { display: flex; align-items: center; gap: 0.3rem }
 .small-key {

@@ -71,13 +71,16 @@ pub view Composer() {
         <Icon name={icons.undo_2}/>"Undo"
       </button>
     </div>
+    // This is beside both the keys and the name, since a phone may not show the whole form.
+    <div class="message">
+      if @refusal is some(reason) {
+        <p class="refusal" role="alert">{words.refusal(reason)}</p>
+      }
+      if @saved_name is some(saved) { <p role="status">"{saved} is in the book."</p> }
+    </div>
     <div class="naming">
       <label>"Name" <input autocomplete="off" value={edit @name}/></label>
       <button class="primary">"Save song"</button>
     </div>
-    if @refusal is some(reason) {
-      <p class="refusal" role="alert">{words.refusal(reason)}</p>
-    }
-    if @saved_name is some(saved) { <p role="status">"{saved} is in the book."</p> }
   </form>
 }

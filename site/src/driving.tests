@@ -1,6 +1,6 @@
 // Helpers for the tests that drive the page.
 import json
-import test_tabs { BrowserTab, css, open_blank_tab, wait }
+import test_tabs { BrowserTab, css, open_blank_tab, role, wait }
 import ./cast { Who }
 import ./diary { Diary }
 import ./helpers { lullaby, play_to_the_end }
@@ -75,4 +75,31 @@ pub fn write_song(tab: BrowserTab, name: Str, notes: Str = "la sol mi") {
   for note in notes.words() { tab.click("Add {note}") }
   tab.type("Name", name)
   tab.click("Save song")
+}
+
+pub fn choose(tab: BrowserTab, name: Str) {
+  tab.click("Songbook")
+  tab.click(role(:radio, name))
+  tab.click("Close")
+}
+
+// Opens the book, and reads each song's progress.
+pub fn progress_in(tab: BrowserTab) -> List<Text> {
+  tab.click("Songbook")
+  labels = tab.texts(css(".song .progress"))
+  tab.click("Close")
+  labels
+}
+
+// Plays the due key, unless only other keys have a star, and then the lowest of those.
+pub fn follow_until_won(tab: BrowserTab) {
+  for _ in 0..300 {
+    [due] = tab.texts(css(".key:has(.due) .syllable")) else break
+    starred = tab.texts(css(".key:has(.spark) .syllable"))
+    name = if starred.is_empty() or starred.has(due) { due } else { starred[0] }
+    note = Note.from_name(name) else panic("{name} isn't a note")
+    type_tune(tab, "{Int(note) + 1}")
+  }
+
+  expect tab.is_disabled("do")
 }

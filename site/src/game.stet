@@ -7,7 +7,7 @@ import ./shelf
 import ./speaker { Speaker }
 import ./tune { Note }
 
-pub var tonight = shelf.latest.next_night()
+pub var tonight = shelf.latest.next_night(song: shelf.chosen_song)
 
 // The night as its dusk, or its latest note or tick, left it. Night's own claims only cover its
 // methods, and this one covers any other code, since the tests check it after every event.
@@ -44,10 +44,18 @@ task follow_muting {
 }
 
 pub fn start_next_night() {
-  @tonight = shelf.latest.next_night()
+  @tonight = shelf.latest.next_night(song: shelf.chosen_song)
   @as_last_left = @tonight
   @beads = []
   @has_begun = false
+}
+
+// Until the night begins, it's set up afresh whenever any tab changes the choice.
+task follow_choice {
+  run while not @has_begun
+  restart on shelf.chosen_song
+
+  start_next_night()
 }
 
 pub fn start_new_litter() {

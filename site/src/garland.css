@@ -2,6 +2,7 @@
   --bead: clamp(1.35rem, 3.8dvh, 2rem);
   --gap: calc(var(--bead) * 0.52);
   position: relative;
+  display: var(--garland-display, block);
   justify-self: center;
   width: min(100%, 56rem);
   height: calc(var(--bead) * 2 + var(--gap) * 4);

@@ -33,6 +33,9 @@ kbd { padding: 0 0.45em; border: 0; background: #0002; box-shadow: none; color: 
 .dot { color: color-mix(in srgb, var(--quilt) 55%, #fff) }
 .spark { color: var(--lamp); font-size: 1rem; box-shadow: 0 0 0 2px #fff9 }
 
+.key:has(.due) { box-shadow: 0 0 0 3px var(--cream), 0 5px 0 3px color-mix(in srgb, var(--note) 38%, #1e1416) }
+.due { position: absolute; right: -0.3rem; bottom: -0.4rem; z-index: 1; width: 1.5rem; border-radius: 50%; background: var(--cream); font: 700 1rem/1.5rem var(--font-sans); text-align: center }
+
 .ring {
   position: absolute;
   inset: 0;

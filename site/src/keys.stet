@@ -44,6 +44,7 @@ view Key(note: Note) {
     if game.tonight.last_note == note {
       <span class="ring" key={game.tonight.notes_so_far()}></span>
     }
+    if game.tonight.due_note() == note { <span class="due">"♪"</span> }
     <Hints note={note}/>
     <span class="syllable">{note.name}</span>
     <kbd>{letter(note)}</kbd>

@@ -11,7 +11,7 @@
 .bed { position: relative; display: grid; justify-items: center; gap: 0.3rem; margin: 0; text-align: center }
 button { position: absolute; inset: 0 0 -0.3rem; width: 100%; border-radius: 1.2rem; cursor: pointer }
 button:hover { background: #ffffff0d }
-.nest { position: relative; width: min(100%, 21dvh) }
+.nest { position: relative; width: min(100%, 21dvh - var(--song-room, 0rem)) }
 h2 { margin: 0; font: 700 1.3rem/1.15 var(--font-heading); color: var(--cream) }
 h2 small { display: block; font-size: 0.95rem; font-style: italic; font-weight: 400; color: var(--dim) }
 .mood { margin: 0; font-size: 0.8rem; line-height: 1.2; color: var(--dim) }
@@ -68,5 +68,5 @@ h2 small { display: block; font-size: 0.95rem; font-style: italic; font-weight: 
 
 @media (max-width: 700px) and (orientation: portrait) {
   .litter { grid-template-columns: repeat(3, minmax(0, 1fr)); row-gap: 0.7rem; margin-top: 0.2rem }
-  .nest { width: min(88%, max(3.8rem, 22dvh - 5rem)) }
+  .nest { width: min(88%, max(3.8rem, 22dvh - 5rem - var(--song-room, 0rem) / 2)) }
 }

@@ -13,7 +13,7 @@
 @keyframes twinkle { 50% { opacity: 0.25 } }
 
 @media (max-width: 700px) {
-  .moon { transform: translate(885px, 62px) scale(0.8) }
+  .moon { transform: translate(825px, 62px) scale(0.8) }
   .root { stroke-width: 2; opacity: 0.6 }
   .root.thick { stroke-width: 3.5 }
 }

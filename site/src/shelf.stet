@@ -28,6 +28,7 @@ pub fn erase() { @saved.set(Diary()) }
 live saved_book = storage.slot("songbook", Book())
 
 pub live songbook = @saved_book.value
+pub live chosen_song = @songbook.chosen()
 pub live is_songbook_lost = @saved_book.is_unreadable and @saved_book.found is none
 
 pub fn add_song(name: Str, notes: [Note]) {
@@ -37,3 +38,5 @@ pub fn add_song(name: Str, notes: [Note]) {
 }
 
 pub fn remove_song(id: Str) { @saved_book.change(it => it.remove(id)) }
+
+pub fn choose_song(id: Text?) { @saved_book.change(it => it.choose(id)) }

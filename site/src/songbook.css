@@ -14,3 +14,8 @@ li {
 .name { font: 700 1.1rem/1.2 var(--font-heading); overflow-wrap: anywhere }
 .notes { grid-area: 2 / 1 / auto / -1 }
 .buttons { display: flex; gap: 0.25rem }
+.title { display: flex; flex-wrap: wrap; align-items: baseline; gap: 0 0.7rem }
+label { display: flex; align-items: center; gap: 0.5rem; min-width: 0; color: inherit; opacity: 1 }
+.progress { color: var(--dim) }
+.taught { color: var(--moonlight) }
+input { margin: 0 }

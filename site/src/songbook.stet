@@ -2,10 +2,14 @@
 import icons { Icon }
 import widgets/dialog
 import ./composer { Composer }
+import ./game
 import ./music_box
 import ./shelf
 import ./song { Song }
 import ./stave { Stave }
+import ./words
+
+live tonights_song = game.tonight.practice?.song
 
 pub view Songbook() {
   live songs = shelf.songbook.songs()
@@ -30,16 +34,38 @@ pub view Songbook() {
     <p class="lost">"The songbook couldn't be read, so this is a new one."</p>
   }
 
+  <p class="tonight">
+    if not game.has_begun {
+      "Choose tonight's song."
+    } else if @tonights_song is some(song) {
+      "Tonight's song is {song.name}. You can choose again at the next dusk."
+    } else {
+      "Tonight has no song. You can choose one at the next dusk."
+    }
+  </p>
+
   // The list takes the focus from a song that's removed.
   <ul class="songs" aria-label="Songs" tabindex="-1">
+    <li><Choice id={none} name="No song"/></li>
     for song in @songs { <Row song={song} on.listen={listen(song)}/> }
   </ul>
   <Composer/>
 }
 
 view Row(song: Song, on.listen) {
+  live progress = if @tonights_song == song and game.tonight.song_progress() is some(tonights) {
+    tonights
+  } else {
+    shelf.latest.progress(song)
+  }
+
   <li class="song">
-    <b class="name">{song.name}</b>
+    <div class="title">
+      <Choice id={song.id} name={song.name}/>
+      <small class="progress" class.taught={@progress.is_taught()}>
+        {words.progress_label(@progress)}
+      </small>
+    </div>
     <div class="notes"><Stave notes={song.notes}/></div>
     <div class="buttons">
       if shelf.songbook.own_songs.has(song) {
@@ -56,6 +82,19 @@ view Row(song: Song, on.listen) {
       </button>
     </div>
   </li>
+}
+
+view Choice(id: Text?, name: Str) {
+  <label>
+    <input
+      type="radio"
+      name="song"
+      checked={@tonights_song?.id == id}
+      disabled={game.has_begun}
+      on.change={shelf.choose_song(id)}
+    />
+    <b class="name">{name}</b>
+  </label>
 }
 
 fn offer_to_remove(song: Song) {

@@ -15,8 +15,10 @@ fn open_book() -> BrowserTab {
 
 fn names_in(tab: BrowserTab) -> List<Text> { tab.texts(css(".song .name")) }
 
-test "the book starts with three songs" {
+test "the book starts with three songs, all New, and none chosen" {
   tab = open_book()
+  expect tab.texts(css(".progress")) == ["New", "New", "New"]
+  expect tab.is_checked("No song") and tab.count(css("input:checked")) == 1
   expect names_in(tab) == first_names
   expect tab.texts(css(".song .stave"))
     == ["mi sol mi re do", "do re mi sol la sol mi re", "mi re do re mi mi mi re re re mi sol sol"]

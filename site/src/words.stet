@@ -2,6 +2,7 @@
 import ./book { Refusal, longest_name, most_songs }
 import ./cast { Who }
 import ./diary { Entry }
+import ./practice { Progress, rounds_to_teach }
 import ./song { fewest_notes, most_notes }
 import ./youngster { Reaction, Youngster }
 
@@ -95,6 +96,15 @@ pub table temperament(who: Who) -> Str {
   :thimble => "Melts at a familiar step, but jumps at a strange one. A surprise sets Thimble back further than anyone."
   :bramble => "Isn't tired, thank you. Bramble settles slowest of all, and needs a surprise after eight familiar steps."
   :wren    => "Drops off easily enough, but never for long. Wren spends half of each nap stirring."
+}
+
+pub fn progress_label(progress: Progress) -> Text {
+  match progress {
+    :played(0) => "New"
+    :played(rounds) => "Played {rounds} of {rounds_to_teach} times"
+    :taught => "Taught"
+    :by_heart(night_number) => "By heart since night {night_number}"
+  }
 }
 
 pub table refusal(reason: Refusal) -> Text {

@@ -1,0 +1,151 @@
+// Choosing tonight's song, and following it.
+import test_tabs { BrowserTab, css, open_tab, role, wait }
+import ./driving {
+  SilentSpeaker, choose, follow_until_won, open_night, progress_in, type_tune, write_song,
+}
+import ./speaker { Speaker }
+import ./tune { Note }
+
+with test_tabs, Speaker = SilentSpeaker {}
+
+const title = css(".songline b")
+
+// The song's line, the keys' marks and their descriptions all have to agree.
+fn expect_due(tab: BrowserTab, position: Int, name: Str) {
+  expect tab.count(css(".songline [aria-current=true]")) == 1
+  expect tab.texts(css(".songline li:nth-child({position})[aria-current=true]")) == [name]
+  expect tab.texts(css(".key:has(.due) .syllable")) == [name]
+  for note in Note.all {
+    description = tab.attribute(note.name, "aria-description") else ""
+    expect description.starts_with("Next in the song.") == (note.name == name)
+  }
+}
+
+fn open_with_dads_song() -> BrowserTab {
+  tab = open_tab("/")
+  tab.click("Songbook")
+  write_song(tab, "Dad's song")
+  tab.click("Close")
+  choose(tab, "Dad's song")
+  tab
+}
+
+fn remove_dads_song(tab: BrowserTab) {
+  for button in ["Songbook", "Remove Dad's song", "Remove", "Close"] { tab.click(button) }
+}
+
+test "the due note waits out strays and rushed notes, and goes back after a silence" {
+  tab = open_tab("/")
+  expect tab.count(css(".songline, .due")) == 0
+  choose(tab, "Little Burrow")
+  expect tab.texts(css(".songline")) == ["Little Burrow mi sol mi re do"]
+  expect tab.attribute("mi", "aria-description") == "Next in the song."
+  expect_due(tab, 1, "mi")
+  type_tune(tab, "dfg")
+  expect_due(tab, 3, "mi")
+  tab.press("d")
+  expect_due(tab, 4, "re")
+  wait(200ms)
+  tab.press("s")
+  wait(3900ms)
+  expect_due(tab, 4, "re")
+  wait(100ms)
+  expect_due(tab, 1, "mi")
+  tab.click("Songbook")
+  expect tab.count(css("[type=radio]:disabled")) == 4
+  expect tab.is_checked(role(:radio, "Little Burrow"))
+}
+
+test "the due key's description goes on to its other marks" {
+  tab = open_tab("/")
+  choose(tab, "Little Burrow")
+  type_tune(tab, "dfdsa".repeat(4))
+  expect tab.attribute("mi", "aria-description")
+    == "Next in the song. Soothes Moss, Clover, Thimble, Bramble and Wren."
+}
+
+test "my rounds show at once, but a reload keeps only the choice" {
+  tab = open_tab("/")
+  choose(tab, "Little Burrow")
+  for (letters, label) in [
+    ("dfds", "New"),
+    ("a", "Played 1 of 3 times"),
+    ("dfdsadfds", "Played 2 of 3 times"),
+    ("a", "Taught"),
+  ] {
+    type_tune(tab, letters)
+    expect progress_in(tab) == [label, "New", "New"]
+  }
+
+  tab.reload()
+  expect progress_in(tab) == ["New", "New", "New"] and tab.texts(title) == ["Little Burrow"]
+}
+
+test "a tab at dusk follows another's choice, but a night that has begun keeps its song" {
+  tab = open_night(5)
+  other = open_tab("/")
+  choose(other, "Little Lamb")
+  expect tab.texts(title) == ["Little Lamb"]
+  if each(false, true) { tab.press("d") } else { tab.click("Just listen") }
+  choose(other, "No song")
+  expect other.count(title) == 0
+  choose(other, "Over the Hill")
+  expect tab.texts(title) == ["Little Lamb"]
+  follow_until_won(tab)
+  expect tab.has_text(css(".goodnight"), "The song was Little Lamb.")
+  tab.click("On to night 6")
+  expect tab.texts(title) == ["Over the Hill"]
+}
+
+test "removing the chosen song at dusk clears the choice" {
+  tab = open_with_dads_song()
+  remove_dads_song(tab)
+  if each(false, true) { tab.reload() }
+  tab.click("Songbook")
+  expect tab.count(title) == 0 and tab.is_checked("No song")
+}
+
+test "a song that's removed in the night is still named, and a new one under its name is New" {
+  tab = open_with_dads_song()
+  type_tune(tab, "gfd".repeat(3) + "g")
+  remove_dads_song(if each(false, true) { tab } else { open_tab("/") })
+  expect_due(tab, 2, "sol")
+  tab.click("Songbook")
+  expect tab.is_visible("Tonight's song is Dad's song. You can choose again at the next dusk.")
+  write_song(tab, "Dad's song")
+  tab.click("Close")
+  follow_until_won(tab)
+  expect tab.texts(css(".goodnight p"))[0].ends_with(" notes. The song was Dad's song.")
+  expect progress_in(tab) == List.filled(4, "New")
+  tab.reload()
+  expect progress_in(tab) == List.filled(4, "New") and tab.count(title) == 0
+  tab.click("Diary")
+  expect tab.texts(css("dialog li"))[0].ends_with(" notes. The song was Dad's song.")
+}
+
+test "my songs and the choice outlast a new litter, and their progress doesn't" {
+  tab = open_with_dads_song()
+  follow_until_won(tab)
+  tab.click("On to night 2")
+  expect progress_in(tab) == ["New", "New", "New", "Taught"]
+  for button in ["Diary", "Start again with a new litter", "Start again"] { tab.click(button) }
+  if each(false, true) { tab.reload() }
+  expect progress_in(tab) == List.filled(4, "New") and tab.texts(title) == ["Dad's song"]
+}
+
+test "the longest song fits on the screen with the nests and the keys, and in the book" {
+  set_time_limit(120s)
+  tab = open_night(each(1, 5))
+  tab.click("Songbook")
+  write_song(tab, "W".repeat(24), "sol ".repeat(16))
+  tab.click(role(:radio, "W".repeat(24)))
+  for (width, height) in [
+    (360, 660), (390, 800), (800, 370), (820, 1100), (1366, 650), (1920, 1080),
+  ] {
+    tab.resize(width, height)
+    for part in ["html", ".songline", "dialog"] { expect not tab.overflows_horizontally(css(part)) }
+    keys = tab.bounding_box(css(".keys"))
+    expect keys.y + keys.height <= F64(height)
+      and tab.is_visible(css(".songline [aria-current=true]"))
+  }
+}
