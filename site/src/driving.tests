@@ -1,9 +1,10 @@
 // Helpers for the tests that drive the page.
 import json
-import test_tabs { BrowserTab, css, open_blank_tab, role, wait }
+import test_tabs { BrowserTab, becomes_true, css, open_blank_tab, role, wait }
 import ./cast { Who }
 import ./diary { Diary }
-import ./helpers { lullaby, play_to_the_end }
+import ./helpers { follow_to_the_end, lullaby, play_to_the_end }
+import ./song { Song, first_songs }
 import ./speaker { Speaker }
 import ./tune { Note }
 
@@ -48,9 +49,23 @@ pub fn diary_before(number: Int, tune: [Note] = lullaby) -> Diary {
   diary
 }
 
-pub fn open_night(number: Int) -> BrowserTab {
+// The same, when each of those nights was won by following a song.
+pub fn diary_following(number: Int, song: Song = first_songs[0]) -> Diary {
+  var diary = Diary()
+  for _ in 1..number {
+    var night = diary.next_night(song: song)
+    follow_to_the_end(edit night)
+    diary.record(night)
+  }
+
+  diary
+}
+
+pub fn open_night(number: Int) -> BrowserTab { open_after(diary_before(number)) }
+
+pub fn open_after(diary: Diary) -> BrowserTab {
   tab = open_blank_tab()
-  tab.store(:local, "diary", json.encode(diary_before(number)))
+  tab.store(:local, "diary", json.encode(diary))
   tab.visit("/")
   tab
 }
@@ -102,4 +117,9 @@ pub fn follow_until_won(tab: BrowserTab) {
   }
 
   expect tab.is_disabled("do")
+}
+
+pub fn listen_until_won(tab: BrowserTab) {
+  tab.click("Just listen")
+  expect becomes_true(2m, () => tab.is_disabled("do"))
 }

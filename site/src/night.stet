@@ -218,9 +218,15 @@ fn Night.let_time_pass(edit self, is_silent: Bool) {
 
 pub fn Night.is_out_of_breath(self) -> Bool { breath(@number) is some(most) and @solo >= most }
 
+// The litter only heeds the due note once the song is taught.
+fn Night.taught_note(self) -> Note? {
+  practice = try @practice
+  if practice.progress.is_taught() { practice.due() } else { none }
+}
+
 fn Night.carry_on(edit self) -> Sound? {
   if @is_out_of_breath() or @rest < (if @solo > 0 { beat } else { polite_wait }) { return none }
-  lead = try singing.choose_lead(@litter, @last_note, @number)
+  lead = try singing.choose_lead(@litter, @last_note, @number, due: @taught_note())
   @notes_carried += 1
   @solo += 1
   @sound(lead.turn, lead: lead.who)

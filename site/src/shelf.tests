@@ -1,6 +1,8 @@
 import json
-import test_tabs { BrowserTab, becomes_true, css, open_blank_tab, open_tab, wait }
-import ./driving { SilentSpeaker, diary_before, open_night, play_until_won, type_tune }
+import test_tabs { BrowserTab, css, open_blank_tab, open_tab, wait }
+import ./driving {
+  SilentSpeaker, diary_before, listen_until_won, open_night, play_until_won, progress_in, type_tune,
+}
 import ./speaker { Speaker }
 import ./words
 
@@ -8,11 +10,6 @@ with test_tabs, Speaker = SilentSpeaker {}
 
 fn saved_in(tab: BrowserTab) -> Diary {
   json.decode<Diary>(tab.stored(:local, "diary") else panic("nothing is saved"))
-}
-
-fn listen_until_won(tab: BrowserTab) {
-  tab.click("Just listen")
-  expect becomes_true(2m, () => tab.is_disabled("do"))
 }
 
 test "a won night is saved just as the rules left it, after just the voices that they chose" {
@@ -127,4 +124,41 @@ test "later dusks don't say so, even if nothing can be saved over the damaged di
   expect tab.texts(said) == [words.dusk(1)]
   tab.reload()
   expect tab.texts(said) == [unreadable_dusk]
+}
+
+// The page saved this before it had songs, and then hummed these notes on night 5.
+const old_diary = `{"nights":[{"seconds":46,"notes_played":52,"notes_carried":0},`
+  + `{"seconds":37,"notes_played":42,"notes_carried":0},`
+  + `{"seconds":33,"notes_played":38,"notes_carried":0},`
+  + `{"seconds":34,"notes_played":39,"notes_carried":0}],"memories":[`
+  + `{"strengths":[[9,9,90,0,16],[94,9,0,0,0],[14,62,9,60,23],[13,20,83,0,0],[0,0,18,34,0]]},`
+  + `{"strengths":[[5,5,97,9,13],[87,5,29,0,0],[5,71,7,62,14],[8,24,91,0,0],[0,0,29,53,0]]},`
+  + `{"strengths":[[5,5,97,8,13],[87,5,29,0,0],[5,70,6,62,14],[7,24,91,0,0],[0,0,29,53,0]]},`
+  + `{"strengths":[[6,6,97,6,13],[81,6,26,0,26],[6,62,6,74,9],[6,15,96,0,0],[30,0,38,40,0]]},`
+  + `{"strengths":[[7,7,97,7,14],[79,7,25,12,22],[30,56,7,63,9],[7,14,95,0,0],[25,0,34,35,0]]},`
+  + `{"strengths":[[6,6,97,9,13],[86,6,38,0,0],[6,71,6,63,12],[7,20,93,0,0],[0,0,26,48,0]]}]}`
+
+const old_fifth_night = "re do mi sol mi re la sol mi sol mi re re do mi sol mi re sol mi sol mi re do mi sol mi mi re do mi sol mi re do mi la"
+
+test "a diary from before there were songs loses nothing, and its next night goes as it did" {
+  tab = open_with_diary(old_diary)
+  expect tab.texts(css(".tally")) == ["Night 5 · 0 of 6 asleep"]
+    and tab.count(css(".songline")) == 0
+  expect progress_in(tab) == ["New", "New", "New"] and json.encode(saved_in(tab)) == old_diary
+
+  var night = saved_in(tab).next_night(), hummed = List<Text>()
+  while not night.is_won() {
+    if night.tick() is some(sound) { hummed.push(sound.turn.note.name) }
+  }
+
+  expect hummed.join(" ") == old_fifth_night
+  listen_until_won(tab)
+  tab.click("Diary")
+  expect tab.texts(css("dialog li")) == [
+    "Night 1 It took 0:46, and you played 52 notes.",
+    "Night 2 It took 0:37, and you played 42 notes.",
+    "Night 3 It took 0:33, and you played 38 notes.",
+    "Night 4 It took 0:34, and you played 39 notes.",
+    "Night 5 It took 0:35, and they hummed all 37 notes.",
+  ]
 }

@@ -21,19 +21,25 @@ fn best_way_on(youngster: Youngster, from: Note) -> Int {
   Note.all.map(to => youngster.memory.strength(Step { from, to })).max() else 0
 }
 
-pub fn choose_lead(litter: [Youngster], from: Note?, night_number: Int) -> Lead? {
+// `due` is none unless tonight's song is taught.
+pub fn choose_lead(
+  litter: [Youngster],
+  from: Note?,
+  night_number: Int,
+  due: Note? = none,
+) -> Lead? {
   claim if result is some(lead) {
     lead.turn.from == from
       and not lead.turn.is_rushed
       and any singer in litter { singer.who == lead.who and singer.can_hum(lead.turn) }
   }
 
-  var best: Lead? = none, best_appeal = (0, 0, 0)
+  var best: Lead? = none, best_appeal = (0, (0, 0, 0))
   for singer in litter {
     for note in Note.all {
       turn = Turn { from, note }
       if not can_lead(singer, turn, night_number) { continue }
-      turn_appeal = appeal(singer, turn, litter)
+      turn_appeal = (priority(turn, litter, due), appeal(singer, turn, litter))
       if best is none or turn_appeal > best_appeal {
         best = Lead { who: singer.who, turn }
         best_appeal = turn_appeal
@@ -42,6 +48,12 @@ pub fn choose_lead(litter: [Youngster], from: Note?, night_number: Int) -> Lead?
   }
 
   best
+}
+
+// A surprise for a fidgeting youngster outranks the due note, and a note that's both is best.
+fn priority(turn: Turn, litter: [Youngster], due: Note?) -> Int {
+  is_surprise = litter.any(other => other.reaction_to(turn) == :delighted)
+  (if is_surprise { 2 } else { 0 }) + (if turn.note == due { 1 } else { 0 })
 }
 
 // A surprise for a fidgeting youngster comes first, then the tune as the drowsiest singer knows it,

@@ -1,8 +1,10 @@
 import random
+import ./driving { diary_following }
 import ./helpers {
   dusk_of, first_night, lullaby, night_after, pass_time, play_slowly, play_to_the_end,
 }
 import ./night { Night, Sound }
+import ./song { first_songs }
 
 // What the litter hums in the next few minutes, with no help.
 fn listen(edit night: Night, ticks: Int = 1800) -> List<Sound> {
@@ -137,4 +139,37 @@ test "a note from the player gives them their breath back" {
   expect listen(edit night, ticks: 50).size == 4 and night.is_out_of_breath()
   _ = night.play(:mi)
   expect listen(edit night, ticks: 100).size == 4
+}
+
+const little_burrow = first_songs[0]
+
+test "once a song is taught, they begin with it, and four in five of their notes are due ones" {
+  var night = diary_following(5).next_night(song: little_burrow)
+  var hummed = List<Note>(), due_notes = 0
+  for _ in 0..1800 {
+    due = night.due_note()
+    sound = night.tick() else continue
+    hummed.push(sound.turn.note)
+    if sound.turn.note == due { due_notes += 1 }
+  }
+
+  expect night.is_won() and hummed[..5] == lullaby and due_notes * 5 >= hummed.size * 4
+}
+
+test "until a song is taught, they hum just what they would with no song" {
+  var diary = diary_following(5), fifth = diary.next_night(song: little_burrow)
+  _ = listen(edit fifth)
+  diary.record(fifth)
+  var with_song = diary.next_night(song: first_songs[1]), without = diary.next_night()
+  expect listen(edit with_song) == listen(edit without)
+  expect with_song.is_won() and with_song.song_progress() == :played(0)
+}
+
+test "nobody hums a due note by a step that it hasn't heard" {
+  var night = diary_following(5).next_night(song: little_burrow)
+  expect night.litter.all(youngster => best_way_on(youngster, :la) == 0)
+  play_slowly(edit night, [:mi, :sol])
+  _ = night.play(:la)
+  expect night.due_note() == :mi and listen(edit night, ticks: 40).is_empty()
+  expect listen(edit night, ticks: 28).map(sound => sound.turn.note) == [:mi, :sol, :mi, :re]
 }

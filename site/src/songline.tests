@@ -1,8 +1,10 @@
 // Choosing tonight's song, and following it.
-import test_tabs { BrowserTab, css, open_tab, role, wait }
+import test_tabs { BrowserTab, becomes_true, css, open_tab, role, wait }
 import ./driving {
-  SilentSpeaker, choose, follow_until_won, open_night, progress_in, type_tune, write_song,
+  SilentSpeaker, choose, diary_following, follow_until_won, listen_until_won, open_after,
+  open_night, progress_in, type_tune, write_song,
 }
+import ./song { first_songs }
 import ./speaker { Speaker }
 import ./tune { Note }
 
@@ -148,4 +150,54 @@ test "the longest song fits on the screen with the nests and the keys, and in th
     expect keys.y + keys.height <= F64(height)
       and tab.is_visible(css(".songline [aria-current=true]"))
   }
+}
+
+fn goodnight(tab: BrowserTab) -> Text { tab.texts(css(".goodnight p")).join("") }
+
+test "a song that's followed for four nights is by heart on the fifth, and another on the sixth" {
+  set_time_limit(120s)
+  tab = open_after(diary_following(4))
+  choose(tab, "Little Burrow")
+  follow_until_won(tab)
+  tab.click("On to night 5")
+  expect progress_in(tab) == ["Taught", "New", "New"]
+  listen_until_won(tab)
+  expect goodnight(tab).ends_with("The song was Little Burrow. They know it by heart!")
+  expect progress_in(tab) == ["By heart since night 5", "New", "New"]
+
+  tab.click("On to night 6")
+  choose(tab, "Over the Hill")
+  type_tune(tab, "asdfgfds".repeat(3))
+  expect becomes_true(2m, () => tab.is_disabled("do"))
+  expect goodnight(tab).ends_with("The song was Over the Hill. They know it by heart!")
+
+  tab.click("On to night 7")
+  choose(tab, "Little Burrow")
+  listen_until_won(tab)
+  expect goodnight(tab).ends_with("The song was Little Burrow.")
+
+  tab.reload()
+  expect progress_in(tab) == ["By heart since night 5", "By heart since night 6", "New"]
+  tab.click("Diary")
+  expect tab.texts(css("dialog li")).map(line => copy (line.cut_text("The song was ").1 else ""))
+    == List<Text>.filled(4, "Little Burrow.") + [
+      "Little Burrow. They know it by heart!",
+      "Over the Hill. They know it by heart!",
+      "Little Burrow.",
+    ]
+}
+
+test "a round of theirs leaves the song Taught, if the night isn't won" {
+  diary = diary_following(5)
+  var night = diary.next_night(song: first_songs[0])
+  while not night.is_won() { _ = night.tick() }
+  expect night.song_progress() == :by_heart(5)
+
+  tab = open_after(diary)
+  choose(tab, "Little Burrow")
+  tab.click("Just listen")
+  wait(100ms * (night.ticks - 1))
+  expect progress_in(tab)[0] == "Taught"
+  tab.reload()
+  expect progress_in(tab)[0] == "Taught"
 }
