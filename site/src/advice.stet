@@ -1,8 +1,11 @@
 // Reads the state of the burrow, and says what would help.
 import ./cast { Who, full_drowsiness, ticks_a_second }
+import ./diary { Diary }
 import ./night { Night, Sound, phrase_gap }
+import ./practice { rounds_to_teach }
 import ./promises
 import ./singing
+import ./song { Song }
 import ./tune { Note, Turn }
 import ./words
 import ./youngster { Reaction, Youngster }
@@ -42,6 +45,28 @@ fn those(night: Night, matches: fn(Youngster) -> Bool) -> List<Who> {
   Who.all.filter(who => matches(night.youngster(who)))
 }
 
+// Asks for tonight's song, if it isn't taught yet.
+fn lesson(night: Night) -> Text? {
+  practice = try night.practice
+  :played(rounds) = practice.progress else return none
+  "Teach them {practice.song.name}: slowly play each key marked ♪. Played {rounds} of {rounds_to_teach} times."
+}
+
+pub fn at_dusk(night: Night, diary: Diary, songs: [Song]) -> Text {
+  if lesson(night) is some(text) { return "{words.dusk_before_lesson(night.number)} {text}" }
+  usual = words.dusk(night.number)
+  if night.practice is some(practice) and practice.progress == :taught {
+    if night.number != 5 { return usual }
+
+    // That night's usual words would say that they have it by heart already.
+    return "The moon is full, and they've been taught {practice.song.name}. Perhaps they won't need you at all."
+  }
+
+  if night.number < 6 { return usual }
+  next = songs.first_where(song => diary.progress(song) is not :by_heart(_)) else return usual
+  "{usual} Try {next.name}, in the Songbook."
+}
+
 pub fn advice(night: Night) -> Text {
   if night.litter.any(youngster => youngster.reaction == :hurried) {
     return "Slower! A lullaby wants about one note a second."
@@ -60,13 +85,13 @@ pub fn advice(night: Night) -> Text {
     return "A little quicker! A lullaby wants about one note a second."
   }
 
-  if night.notes_so_far() == 0 { return "Hush…" }
+  if night.notes_so_far() == 0 { return lesson(night) else "Hush…" }
   if night.solo > 0 and night.ticks >= getting_late {
     return "It's getting late, and they could use your help. Play a key to take the tune back."
   }
 
   if night.solo > 0 {
-    return "They're carrying the tune. Listen, or play a key to take it back."
+    return "They're carrying the tune. {lesson(night) else "Listen, or play a key to take it back."}"
   }
 
   about_progress(night)
@@ -90,10 +115,15 @@ fn about_fidgeting(night: Night) -> Text? {
 
 fn about_progress(night: Night) -> Text {
   if night.ticks >= getting_late {
-    return "It's getting late. A simple tune is easier to follow, such as {words.suggested_tune}."
+    remedy = lesson(night) else "A simple tune is easier to follow, such as {words.suggested_tune}."
+    return "It's getting late. {remedy}"
   }
 
   awake = those(night, youngster => youngster.is_awake())
+  if lesson(night) is some(text) {
+    return if awake.size <= 2 { "Only {are(awake)} still awake. {text}" } else { text }
+  }
+
   singers =
     those(night, youngster => youngster.is_drowsy() and singing.has_voice(youngster, night.number))
   if not singers.is_empty() {

@@ -1,7 +1,11 @@
 import random
 import test_tabs { BrowserTab, css, open_tab, wait }
-import ./driving { SilentSpeaker, open_night, type_tune }
+import ./driving {
+  SilentSpeaker, choose, diary_following, listen_until_won, open_after, open_night, type_tune,
+}
 import ./helpers
+import ./practice { Practice }
+import ./song { first_songs }
 import ./speaker { Speaker }
 
 with test_tabs, Speaker = SilentSpeaker {}
@@ -234,4 +238,90 @@ test "at any pace, the advice is to be quicker just when the player has been slo
       (silence, hummed) = if night.tick() is none { (silence + 1, hummed) } else { (0, hummed + 1) }
     }
   }
+}
+
+fn asking_for(name: Str, rounds: Int) -> Text {
+  "Teach them {name}: slowly play each key marked ♪. Played {rounds} of 3 times."
+}
+
+test "dusk and the advice ask for the song and count my rounds, until it's taught" {
+  tab = open_tab("/")
+  choose(tab, "Little Burrow")
+  expect tab.texts(said) == ["It's bedtime. {asking_for("Little Burrow", 0)}"]
+  for rounds in 0..3 {
+    type_tune(tab, "d")
+    expect tab.texts(said) == [asking_for("Little Burrow", rounds)]
+    type_tune(tab, "fdsa")
+  }
+
+  expect not tab.has_text(said, "Teach them")
+}
+
+test "no dusk suggests another tune or lifting my hands, while the song isn't taught" {
+  night = Night(each(1..8), helpers.blank_memories, practice: Practice(first_songs[2], :played(2)))
+  text = at_dusk(night, Diary(), first_songs)
+  expect text.ends_with(asking_for("Little Lamb", 2))
+  expect ["tune", "Try", "hands", "need you", "Burrow"].all(word => not text.contains(word))
+}
+
+test "an untaught song's advice is the warning that no song would get, or else asks for it" (
+  seed: u16,
+) {
+  warnings = [
+    "Slower!",
+    "as far as they can go",
+    "gone quiet",
+    "fidgeting",
+    "quicker!",
+    "your help",
+  ]
+  var rng = random.new(seed), without = Night(1 + rng.below(6), helpers.blank_memories)
+  var night =
+    Night(without.number, helpers.blank_memories, practice: Practice(first_songs[1], :played(1)))
+
+  // With no la, no round of Over the Hill is finished. Half of the nights are already late.
+  var gap = 1200 * rng.below(2)
+  for at in 0..40 {
+    helpers.pass_time(edit night, gap)
+    helpers.pass_time(edit without, gap)
+    if night.is_won() { return }
+    (text, usual) = (advice(night), advice(without))
+    if warnings.any(warning => usual.contains(warning)) {
+      expect text == usual
+    } else {
+      expect text.ends_with(asking_for("Over the Hill", 1))
+      expect not text.contains("such as") and not text.contains("lifting")
+    }
+
+    expect night.play(helpers.lullaby[at % 5]) == without.play(helpers.lullaby[at % 5])
+    gap = [2, 9, 9, 9, 9, 9, 30, 60][rng.below(8)]
+  }
+}
+
+test "from night 6, dusk suggests the first song that isn't by heart, unless one is chosen" {
+  tab = open_after(diary_following(5))
+  expect tab.texts(said) == [words.dusk(5)]
+  choose(tab, "Little Burrow")
+  expect tab.texts(said) == [
+    "The moon is full, and they've been taught Little Burrow. Perhaps they won't need you at all.",
+  ]
+  listen_until_won(tab)
+  tab.click("On to night 6")
+  for name in ["Little Burrow", "No song"] {
+    choose(tab, name)
+    expect tab.texts(said) == ["{words.dusk(6)} Try Over the Hill, in the Songbook."]
+  }
+
+  choose(tab, "Little Lamb")
+  expect tab.texts(said) == ["It's bedtime. {asking_for("Little Lamb", 0)}"]
+}
+
+test "dusk suggests a taught song unless it's chosen, and none once all are by heart" {
+  var diary = diary_following(6), night = diary.next_night(song: first_songs[0])
+  expect at_dusk(diary.next_night(), diary, first_songs)
+    == "{words.dusk(6)} Try Little Burrow, in the Songbook."
+  expect at_dusk(night, diary, first_songs) == words.dusk(6)
+  helpers.pass_time(edit night, 1200)
+  diary.record(night)
+  expect at_dusk(diary.next_night(), diary, first_songs[..1]) == words.dusk(7)
 }

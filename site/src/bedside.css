@@ -25,3 +25,9 @@ h2 { margin: 0; font: italic 400 1.9rem/1.2 var(--font-heading); color: var(--la
 @media (max-height: 720px) { .bedside { min-height: 3.75rem } }
 @media (max-width: 700px) { .bedside { min-height: 5.75rem; padding-inline: 0.6rem } }
 @media (max-height: 560px) { .bedside { min-height: 2.9rem } }
+
+/* A song's name makes the words longer, and there's no height to spare for a button below them. */
+@media (orientation: landscape) {
+  .bedside { flex-wrap: nowrap }
+  button { flex: none }
+}

@@ -1,5 +1,5 @@
 // The words and buttons between the nests and the keys.
-import ./advice { advice }
+import ./advice { advice, at_dusk }
 import ./diary
 import ./game
 import ./night { breath }
@@ -21,7 +21,7 @@ pub view Bedside() {
 view Dusk() {
   <p>
     if shelf.is_lost { "The diary couldn't be read, so this is a new litter. " }
-    {words.dusk(game.tonight.number)}
+    {at_dusk(game.tonight, shelf.latest, shelf.songbook.songs())}
   </p>
   if breath(game.tonight.number) is none {
     <button class="primary" autofocus on.click={game.begin()}>"Just listen"</button>

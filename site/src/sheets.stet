@@ -50,6 +50,14 @@ view Help() {
       <b>"Then lift your hands. "</b>
       "From the second night, the drowsy hum the steps that they've heard. By the fifth, they can do without you."
     </li>
+    <li>
+      <b>"Teach them a song. "</b>
+      "At dusk, choose one in the Songbook, where you can write your own too. The key marked ♪ is next in the song, and it waits through any other note. Four seconds of silence go back to the start. Play it through three times, on nights that you win, and it's taught."
+    </li>
+    <li>
+      <b>"Hear it by heart. "</b>
+      "They sing a taught song when you lift your hands. Once they get through it with no note from you, and that night is won, they know it by heart."
+    </li>
   </ul>
   <p class="aside">"Tap a youngster to see what it has learned."</p>
 }

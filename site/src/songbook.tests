@@ -166,3 +166,9 @@ test "a book that can't be read says so, and its text is kept" {
   write_song(tab, "Dad's song")
   expect tab.count(css(".lost")) == 0 and tab.stored(:local, "songbook.unread") == damaged
 }
+
+test "How to play explains songs" {
+  tab = open_tab("/")
+  tab.click("How to play")
+  expect ["Songbook", "♪", "three times", "by heart"].all(it => tab.has_text(css(".help"), it))
+}

@@ -72,6 +72,15 @@ pub table dusk(night_number: Int) -> Text {
   else => "The lullaby is theirs now. Listen, play along, or teach them a new one."
 }
 
+// What's left of those when there's a song to teach, in place of another tune or lifted hands.
+pub table dusk_before_lesson(night_number: Int) -> Str {
+  2    => "Listen for Clover and Wren once they're drowsy."
+  3    => "Moss and Pip have been practicing too."
+  4    => "Even Thimble and Bramble will join in tonight."
+  5    => "The moon is full."
+  else => "It's bedtime."
+}
+
 pub fn summary(entry: Entry, night_number: Int) -> Text {
   sung = entry.song else return time_and_notes(entry)
   news = if sung.progress == :by_heart(night_number) { " They know it by heart!" } else { "" }
