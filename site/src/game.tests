@@ -129,9 +129,14 @@ test "the crickets are heard once all six sleep, unless the page is muted" {
 // Presses Mute, or opens one of the dialogs for a while and closes it.
 fn interrupt(tab: BrowserTab, edit rng: random.Rng) {
   someone = words.name(Who.all[rng.below(6)])
-  button = ["Mute", "How to play", "Diary", "About {someone}"][rng.below(4)]
+  button = ["Mute", "How to play", "Diary", "Songbook", "About {someone}"][rng.below(5)]
   tab.click(role(:button, button))
   if button == "Mute" { return }
+  if button == "Songbook" {
+    tab.click("Add la")
+    tab.click("Listen to Little Lamb")
+  }
+
   if tab.count(css("dialog .share")) > 0 {
     tab.click("Start again with a new litter")
     if rng.below(2) == 0 { tab.press("escape") } else { tab.click("Keep this litter") }
