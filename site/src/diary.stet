@@ -78,6 +78,22 @@ pub fn Diary.record(edit self, night: Night) {
     every place, youngster in night.litter { @memories[place] == youngster.memory }
   }
 
+  // No song comes to be by heart but the night's own, which they hummed through unaided.
+  claim every song: Song {
+    if @progress(song) is :by_heart(_) and (old self).progress(song) is not :by_heart(_) {
+      counts and night.practice is some(it) and it.song.id == song.id and it.is_sung_unaided
+    }
+  }
+
+  claim every song: Song {
+    some(@progress(song))
+      == if counts and night.practice?.song.id == song.id {
+        night.song_progress()
+      } else {
+        some((old self).progress(song))
+      }
+  }
+
   is_next = night.number == @nights.size + 1 and night.memories_at_dusk == @memories
   if not is_next or not night.is_won() { return }
   if night.practice is some(it) and it.progress_at_dusk != @progress(it.song) { return }

@@ -4,7 +4,7 @@ import ./memory { Memory }
 import ./practice { Practice, Progress }
 import ./promises {
   followed_fairly, hummed_fairly, is_fair, is_soothed_only_by_steps, is_taken_alone, learned_fairly,
-  slept_fairly, soothed_fairly,
+  practiced_fairly, slept_fairly, soothed_fairly,
 }
 import ./singing
 import ./tune { Note, Step, Turn }
@@ -109,6 +109,16 @@ pub fn Night.due_note(self) -> Note? {
 
 // A round of theirs only makes tonight's song by heart once the night is won.
 pub fn Night.song_progress(self) -> Progress? {
+  claim (result is none) == (@practice is none)
+  claim if @practice is some(it) {
+    result
+      == if it.progress == :taught and it.is_sung_unaided and @litter.all(one => one.is_asleep()) {
+        Progress.by_heart(@number)
+      } else {
+        it.progress
+      }
+  }
+
   practice = try @practice
   is_newly_by_heart = practice.progress == :taught and practice.is_sung_unaided and @is_won()
   if is_newly_by_heart { :by_heart(@number) } else { practice.progress }
@@ -123,6 +133,7 @@ pub fn Night.play(edit self, note: Note) -> Sound? {
   claim if result is some(sound) { soothed_fairly(sound.turn, old self, self) }
   claim followed_fairly(result, old self, self)
   claim learned_fairly(result, old self, self)
+  claim practiced_fairly(result, old self, self)
   claim is_soothed_only_by_steps(result, old self, self)
   claim is_taken_alone(result, :instant, old self, self)
   claim hummed_fairly(result, 0, old self, self)
@@ -156,6 +167,7 @@ pub fn Night.tick(edit self) -> Sound? {
   claim if result is some(sound) { soothed_fairly(sound.turn, old self, self) }
   claim followed_fairly(result, old self, self)
   claim learned_fairly(result, old self, self)
+  claim practiced_fairly(result, old self, self)
   claim is_soothed_only_by_steps(result, old self, self)
   claim if not old @is_won() {
     is_taken_alone(result, :tick(old @rest + 1 >= phrase_gap), old self, self)
@@ -190,7 +202,7 @@ pub fn Night.tick(edit self) -> Sound? {
 }
 
 fn Night.let_time_pass(edit self, is_silent: Bool) {
-  claim @last_note == old @last_note and @rest == old @rest
+  claim @last_note == old @last_note and @rest == old @rest and @practice == old @practice
   claim is_soothed_only_by_steps(none, old self, self)
   claim is_taken_alone(none, :tick(is_silent), old self, self)
   claim hummed_fairly(none, 1, old self, self) and slept_fairly(none, 1, old self, self)
@@ -253,6 +265,7 @@ fn Night.sound(edit self, turn: Turn, lead: Who? = none) -> Sound {
     }
   }
 
+  claim practiced_fairly(result, old self, self)
   claim soothed_fairly(turn, old self, self)
   claim is_soothed_only_by_steps(result, old self, self)
   claim is_taken_alone(result, :instant, old self, self)

@@ -1,5 +1,6 @@
 // Tonight's song as it goes round: which note is due, and whose rounds have been finished.
 import json { Json }
+import ./promises
 import ./song { Song }
 import ./tune { Note, Turn }
 
@@ -49,6 +50,8 @@ pub fn Practice.new(song: Song, progress: Progress) -> Practice {
 pub fn Practice.due(self) -> Note { @song.notes[@place] }
 
 pub fn Practice.hear(edit self, turn: Turn, is_played: Bool) {
+  claim promises.is_moved_on_fairly(turn, is_played, old self, self)
+
   if is_played { @hummed = 0 }
   if turn.is_rushed or turn.note != @due() { return }
   if is_played { @played += 1 } else { @hummed += 1 }

@@ -2,6 +2,7 @@
 // these compares the burrow before and after, and `sound` is the note that came between, if any.
 import ./cast { Who, full_drowsiness, ticks_a_second }
 import ./night { Night, Sound }
+import ./practice { Practice, Progress }
 import ./tune { Note, Step, Turn }
 import ./youngster { Hum, Youngster, beat }
 
@@ -134,5 +135,55 @@ pub spec fn slept_fairly(sound: Sound?, ticks: Int, before: Night, after: Night)
         and (made.turn.is_rushed
           or (made.turn.step() is some(step) and not was.memory.expects(step)))
     }
+  }
+}
+
+// A night keeps its song. Only a note moves it on, and only the end of a phrase takes it back.
+pub spec fn practiced_fairly(sound: Sound?, before: Night, after: Night) -> Bool {
+  was = before.practice else return after.practice is none
+  now = after.practice else return false
+  match sound {
+    some(made) => is_moved_on_fairly(made.turn, made.is_played, was, now)
+    none => if after.last_note == before.last_note { now == was } else { is_taken_back(was, now) }
+  }
+}
+
+pub spec fn is_taken_back(was: Practice, now: Practice) -> Bool {
+  has_same_gains(was, now) and now.place == 0
+}
+
+spec fn has_same_gains(was: Practice, now: Practice) -> Bool {
+  now.song == was.song
+    and now.progress == was.progress
+    and now.is_sung_unaided == was.is_sung_unaided
+}
+
+// A round is the player's if the player played each due note, and the litter's if it hummed each
+// with no played note in between.
+pub spec fn is_moved_on_fairly(turn: Turn, is_played: Bool, was: Practice, now: Practice) -> Bool {
+  last = was.song.notes.size - 1
+  moves = if not turn.is_rushed and turn.note == was.song.notes[was.place] { 1 } else { 0 }
+  if was.place + moves <= last {
+    return has_same_gains(was, now)
+      and now.place == was.place + moves
+      and now.played == was.played + (if is_played { moves } else { 0 })
+      and now.hummed == if is_played { 0 } else { was.hummed + moves }
+  }
+
+  is_mine = is_played and was.played == last
+  is_theirs = not is_played and was.hummed == last
+  now.song == was.song
+    and now.place == 0
+    and now.progress == (if is_mine { one_round_on(was.progress) } else { was.progress })
+    and now.is_sung_unaided
+      == (was.is_sung_unaided or (is_theirs and was.progress is not :played(_)))
+}
+
+spec fn one_round_on(progress: Progress) -> Progress {
+  match progress {
+    :played(0) => :played(1)
+    :played(1) => :played(2)
+    :played(2) => :taught
+    else => progress
   }
 }

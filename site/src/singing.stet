@@ -34,9 +34,39 @@ pub fn choose_lead(
       and any singer in litter { singer.who == lead.who and singer.can_hum(lead.turn) }
   }
 
+  // They hum whenever anyone can, and nobody can hum a note that comes earlier in the order.
+  claim every singer in litter {
+    every note: Note {
+      if can_lead(singer, Turn { from, note }, night_number) {
+        result is some(lead)
+          and place_in_order(lead.turn, litter, due)
+            <= place_in_order(Turn { from, note }, litter, due)
+      }
+    }
+  }
+
   var best: Lead? = none, best_appeal = (0, (0, 0, 0))
-  for singer in litter {
-    for note in Note.all {
+  for place, singer in litter {
+    invariant if best is some(lead) { best_appeal.0 == priority(lead.turn, litter, due) }
+    invariant every earlier in litter[..place] {
+      every tried: Note {
+        if can_lead(earlier, Turn { from, note: tried }, night_number) {
+          best is not none and priority(Turn { from, note: tried }, litter, due) <= best_appeal.0
+        }
+      }
+    }
+
+    for pitch, note in Note.all {
+      invariant if best is some(lead) { best_appeal.0 == priority(lead.turn, litter, due) }
+      invariant every at in 0..=place {
+        every tried: Note {
+          if (at < place or Int(tried) < pitch)
+              and can_lead(litter[at], Turn { from, note: tried }, night_number) {
+            best is not none and priority(Turn { from, note: tried }, litter, due) <= best_appeal.0
+          }
+        }
+      }
+
       turn = Turn { from, note }
       if not can_lead(singer, turn, night_number) { continue }
       turn_appeal = (priority(turn, litter, due), appeal(singer, turn, litter))
@@ -48,6 +78,13 @@ pub fn choose_lead(
   }
 
   best
+}
+
+spec fn place_in_order(turn: Turn, litter: [Youngster], due: Note?) -> Int {
+  ends_fidgeting = any other in litter { other.reaction_to(turn) == :delighted }
+  if turn.note == due and ends_fidgeting { return 1 }
+  if ends_fidgeting { return 2 }
+  if turn.note == due { 3 } else { 4 }
 }
 
 // A surprise for a fidgeting youngster outranks the due note, and a note that's both is best.

@@ -4,6 +4,7 @@ import widgets/dialog
 import ./composer { Composer }
 import ./game
 import ./music_box
+import ./night { Night }
 import ./shelf
 import ./song { Song }
 import ./stave { Stave }
@@ -12,6 +13,9 @@ import ./words
 live tonights_song = game.tonight.practice?.song
 
 pub view Songbook() {
+  // Nothing that's done in the book plays a note in the burrow, whose clock is waiting.
+  claim never uses Night.play
+
   live songs = shelf.songbook.songs()
   var playing: Song? = none
   var listens = 0
