@@ -48,16 +48,8 @@ pub fn choose_lead(
   var best: Lead? = none, best_appeal = (0, (0, 0, 0))
   for place, singer in litter {
     invariant if best is some(lead) { best_appeal.0 == priority(lead.turn, litter, due) }
-    invariant every earlier in litter[..place] {
-      every tried: Note {
-        if can_lead(earlier, Turn { from, note: tried }, night_number) {
-          best is not none and priority(Turn { from, note: tried }, litter, due) <= best_appeal.0
-        }
-      }
-    }
 
     for pitch, note in Note.all {
-      invariant if best is some(lead) { best_appeal.0 == priority(lead.turn, litter, due) }
       invariant every at in 0..=place {
         every tried: Note {
           if (at < place or Int(tried) < pitch)
