@@ -55,14 +55,12 @@ fn lesson(night: Night) -> Text? {
 pub fn at_dusk(night: Night, diary: Diary, songs: [Song]) -> Text {
   if lesson(night) is some(text) { return "{words.dusk_before_lesson(night.number)} {text}" }
   usual = words.dusk(night.number)
-  if night.practice is some(practice) and practice.progress == :taught {
-    if night.number != 5 { return usual }
-
-    // That night's usual words would say that they have it by heart already.
-    return "The moon is full, and they've been taught {practice.song.name}. Perhaps they won't need you at all."
+  if night.number == 5 and night.practice is some(practice) {
+    if practice.progress is :by_heart(_) { return words.full_moon("they know the tune by heart") }
+    return words.full_moon("they've been taught {practice.song.name}")
   }
 
-  if night.number < 6 { return usual }
+  if night.number < 6 or night.practice?.progress == :taught { return usual }
   next = songs.first_where(song => diary.progress(song) is not :by_heart(_)) else return usual
   "{usual} Try {next.name}, in the Songbook."
 }
@@ -136,6 +134,7 @@ fn about_progress(night: Night) -> Text {
 
   if night.number == 1
       and not night.litter.any(youngster => youngster.is_drowsy() or youngster.is_asleep()) {
+    if night.practice is some(it) { return "They're learning. Keep playing {it.song.name}." }
     return "They're learning. Keep repeating a few notes, such as {words.suggested_tune}."
   }
 

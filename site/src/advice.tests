@@ -2,6 +2,7 @@ import random
 import test_tabs { BrowserTab, css, open_tab, wait }
 import ./driving {
   SilentSpeaker, choose, diary_following, listen_until_won, open_after, open_night, type_tune,
+  write_song,
 }
 import ./helpers
 import ./practice { Practice }
@@ -324,4 +325,25 @@ test "dusk suggests a taught song unless it's chosen, and none once all are by h
   helpers.pass_time(edit night, 1200)
   diary.record(night)
   expect at_dusk(diary.next_night(), diary, first_songs[..1]) == words.dusk(7)
+}
+
+test "night 5's dusk says that they know the tune well, or by heart if tonight's song is" {
+  expect open_night(5).texts(said)
+    == ["The moon is full, and they know the tune well. Perhaps they won't need you at all."]
+  night = Night(5, helpers.blank_memories, practice: Practice(first_songs[0], :by_heart(2)))
+  expect at_dusk(night, Diary(), first_songs)
+    == "The moon is full, and they know the tune by heart. Perhaps they won't need you at all."
+}
+
+test "on night 1, a song that has just been taught is the one to keep playing" {
+  (name, text) =
+    each(("Dad's song", "They're learning. Keep playing Dad's song."), ("No song", learning))
+
+  tab = open_tab("/")
+  tab.click("Songbook")
+  write_song(tab, "Dad's song")
+  tab.click("Close")
+  choose(tab, name)
+  type_tune(tab, "gfd".repeat(3))
+  expect tab.texts(said) == [text]
 }

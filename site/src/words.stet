@@ -68,8 +68,12 @@ pub table dusk(night_number: Int) -> Text {
   2    => "They remember last night's tune. Play it again, and listen for Clover and Wren once they're drowsy."
   3    => "Moss and Pip have been practicing too. When someone starts to hum, try lifting your hands."
   4    => "Even Thimble and Bramble will join in tonight, and they can carry the tune a long way."
-  5    => "The moon is full, and they know the tune by heart. Perhaps they won't need you at all."
+  5    => full_moon("they know the tune well")
   else => "The lullaby is theirs now. Listen, play along, or teach them a new one."
+}
+
+pub fn full_moon(how_far_along: Str) -> Text {
+  "The moon is full, and {how_far_along}. Perhaps they won't need you at all."
 }
 
 // What's left of those when there's a song to teach, in place of another tune or lifted hands.
