@@ -3,7 +3,7 @@ import json
 import test_tabs { BrowserTab, becomes_true, css, open_blank_tab, role, wait }
 import ./cast { Who }
 import ./diary { Diary }
-import ./helpers { follow_to_the_end, lullaby, play_to_the_end }
+import ./helpers { follow_to_the_end, lullaby, pass_time, play_slowly, play_to_the_end }
 import ./song { Song, first_songs }
 import ./speaker { Speaker }
 import ./tune { Note }
@@ -58,6 +58,26 @@ pub fn diary_following(number: Int, song: Song = first_songs[0]) -> Diary {
     diary.record(night)
   }
 
+  diary
+}
+
+// Night 6's dusk, after they've sung Little Burrow by themselves on the fifth.
+pub fn diary_by_heart() -> Diary {
+  var diary = diary_following(5), night = diary.next_night(song: first_songs[0])
+  pass_time(edit night, 1200)
+  diary.record(night)
+  expect diary.progress(first_songs[0]) == :by_heart(5)
+  diary
+}
+
+// Night 7's dusk, with Over the Hill by heart too, though Moss slept through its sol, la, sol.
+pub fn diary_that_moss_slept_through() -> Diary {
+  var diary = diary_by_heart(), night = diary.next_night(song: first_songs[1])
+  for _ in 0..7 { play_slowly(edit night, [:mi, :sol]) }
+  for _ in 0..3 { play_slowly(edit night, first_songs[1].notes) }
+  pass_time(edit night, 1200)
+  diary.record(night)
+  expect diary.progress(first_songs[1]) == :by_heart(6)
   diary
 }
 

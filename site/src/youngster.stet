@@ -152,15 +152,17 @@ fn Youngster.wake(edit self, drowsiness: Points, reaction: Reaction?) {
   @reaction = reaction
 }
 
-// One that's about to nod off starts no new note, so that it can finish the one that it's on.
-pub fn Youngster.can_hum(self, turn: Turn) -> Bool {
-  is_known = match turn.step() {
+pub fn Youngster.knows(self, turn: Turn) -> Bool {
+  match turn.step() {
     some(step) => @memory.has_heard(step)
     // A phrase only opens on a note that the singer knows a way on from.
     none => Note.all.any(to => @memory.has_heard(Step { from: turn.note, to }))
   }
+}
 
-  is_known and @is_drowsy() and @drowsiness < full_drowsiness
+// One that's about to nod off starts no new note, so that it can finish the one that it's on.
+pub fn Youngster.can_hum(self, turn: Turn) -> Bool {
+  @knows(turn) and @is_drowsy() and @drowsiness < full_drowsiness
 }
 
 // It joins in with someone else's note only if it saw that note coming, and is glad of it.
