@@ -29,7 +29,8 @@ claim before Speaker.hum(who, note) {
 }
 
 claim never uses Speaker.hum except [speaker.sound_out]
-claim never uses synth.throat except [Speaker.hum]
+claim never uses Speaker.hum_along except [music_box.play_note]
+claim never uses synth.throat except [Speaker.hum, Speaker.hum_along]
 claim never uses Speaker.chime except [speaker.sound_out, music_box.chime]
 claim never uses speaker.sound_out except [game.perform]
 claim never uses game.perform except [game.play, game.tick]

@@ -16,6 +16,8 @@ pub SilentSpeaker is Speaker {
   fn set_muted(self, _is_muted: Bool) {}
   fn chime(self, _note: Note) {}
   fn hum(self, _who: Who, _note: Note) {}
+  fn hum_along(self, _who: Who, _note: Note) {}
+  fn hush(self) {}
   fn chirp(self) {}
 }
 
@@ -127,15 +129,18 @@ pub fn progress_in(tab: BrowserTab) -> List<Text> {
 }
 
 // Plays the due key, unless only other keys have a star, and then the lowest of those.
-pub fn follow_until_won(tab: BrowserTab) {
-  for _ in 0..300 {
+pub fn follow(tab: BrowserTab, notes: Int) {
+  for _ in 0..notes {
     [due] = tab.texts(css(".key:has(.due) .syllable")) else break
     starred = tab.texts(css(".key:has(.spark) .syllable"))
     name = if starred.is_empty() or starred.has(due) { due } else { starred[0] }
     note = Note.from_name(name) else panic("{name} isn't a note")
     type_tune(tab, "{Int(note) + 1}")
   }
+}
 
+pub fn follow_until_won(tab: BrowserTab) {
+  follow(tab, 300)
   expect tab.is_disabled("do")
 }
 

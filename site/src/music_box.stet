@@ -1,5 +1,8 @@
 // The songbook's own sound. It goes straight to the speaker, so the litter never hears it.
+import ./chorus
 import ./game
+import ./shelf
+import ./song { Song }
 import ./speaker { Speaker }
 import ./tune { Note }
 
@@ -11,11 +14,28 @@ pub fn chime(note: Note) {
   if not game.is_muted { Speaker.chime(note) }
 }
 
-// Only the first note comes with a press. If the browser has since suspended sound, the others are
-// left out, or they'd all be heard at once when it came back.
-pub fn play(notes: List<Note>) {
-  for place, note in notes {
-    if place == 0 or Speaker.is_audible() { chime(note) }
+// However a song ends, its hums end with it. Once the book has closed, a singer can be asleep at
+// the very next tick.
+unique type Performance {} cleanup end_performance()
+
+fn end_performance() { Speaker.hush() }
+
+pub fn play(song: Song) {
+  _performance = Performance {}
+  for place in 0..song.notes.size {
+    play_note(song, place)
     await sleep(pace)
   }
+}
+
+fn play_note(song: Song, place: Size) {
+  note = song.notes[place]
+  voices = chorus.voices(game.tonight, shelf.latest, song, place)
+
+  // Only the first note comes with a press. If the browser has since suspended sound, the others
+  // are left out, or they'd all be heard at once when it came back.
+  if place > 0 and not Speaker.is_audible() { return }
+  chime(note)
+  if game.is_muted { return }
+  for who in voices { Speaker.hum_along(who, note) }
 }

@@ -30,7 +30,7 @@ pub view Songbook() {
     run while @playing is some(song) and @songs.has(song)
     restart on @listens
 
-    await music_box.play(song.notes)
+    await music_box.play(song)
     @playing = none
   }
 

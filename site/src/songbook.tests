@@ -32,7 +32,7 @@ test "listening chimes a song once, unless the page is muted, and teaches nothin
   tab.click("Songbook")
   tab.click("Listen to Over the Hill")
   wait(30s)
-  expect chimes() == heard and Speaker.hum.calls.is_empty()
+  expect chimes() == heard and Speaker.hum.calls.is_empty() and Speaker.hum_along.calls.is_empty()
   tab.click("Close")
   type_tune(tab, "f")
   tab.click("About Pip")

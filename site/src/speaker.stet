@@ -14,6 +14,10 @@ pub port Speaker {
   set_muted(is_muted: Bool)
   chime(note: Note)
   hum(who: Who, note: Note)
+
+  // A hum in the songbook, which sounds with the chime before it. `hush` cuts any such hums short.
+  hum_along(who: Who, note: Note)
+  hush()
   chirp()
 }
 

@@ -25,8 +25,16 @@ table voice(who: Who) -> Voice {
   :wren    => Voice { octave: 2.0, warmth: 0.15, quiver: 16.0, lateness: 0.02, volume: 0.08 }
 }
 
-// Whatever is connected to `input` is heard as if in the burrow.
-data Room { context: AudioContext, input: GainNode, output: GainNode, echo_of_click: AudioBuffer }
+// Whatever is connected to `input` is heard as if in the burrow. What's connected to `chorus` has
+// no echo, so that nothing is left of it once it's hushed.
+data Room {
+  context: AudioContext,
+  input: GainNode,
+  chorus: GainNode,
+  limiter: DynamicsCompressorNode,
+  output: GainNode,
+  echo_of_click: AudioBuffer,
+}
 
 var room: Room? = none
 
@@ -46,12 +54,9 @@ pub Synth is Speaker {
 
   fn is_audible(self) -> Bool { audible_room() is not none }
 
-  // A short fade avoids a click, but on a stopped clock it would be heard when sound came back.
   fn set_muted(self, is_muted: Bool) {
     open = synth.room else return
-    volume = if is_muted { 0.0 } else { 1.0 }
-    fade_seconds = if audible_room() is none { 0.0 } else { 0.01 }
-    open.output.gain.set_target_at_time(volume, open.context.current_time, fade_seconds)
+    fade(open.output, if is_muted { 0.0 } else { 1.0 })
   }
 
   // A chime comes with a press, which has just asked for sound, so it's worth waiting for that.
@@ -68,7 +73,20 @@ pub Synth is Speaker {
 
   fn hum(self, who: Who, note: Note) {
     open = audible_room() else return
-    end_on_time(sing(open, voice(who), note, pan: (F64(Int(who)) - 2.5) * 0.28))
+    end_on_time(sing(who, note, open.input))
+  }
+
+  // It waits for sound as its chime does, or a song's first note could go unhummed.
+  fn hum_along(self, who: Who, note: Note) {
+    open = synth.room else return
+    end_on_time(sing(who, note, open.chorus))
+  }
+
+  // The next song may begin at once, so it gets a way in of its own.
+  fn hush(self) {
+    open = synth.room else return
+    fade(open.chorus, 0.0)
+    synth.room = Room { ..open, chorus: way_into(open.limiter) }
   }
 
   fn chirp(self) {
@@ -82,6 +100,12 @@ pub Synth is Speaker {
 fn audible_room() -> Room? {
   open = try @room
   if open.context.state == :running { open } else { none }
+}
+
+// A short fade avoids a click, but on a stopped clock it would be heard when sound came back.
+fn fade(node: GainNode, volume: F64) {
+  seconds = if audible_room() is none { 0.0 } else { 0.01 }
+  node.gain.set_target_at_time(volume, node.context.current_time, seconds)
 }
 
 // A hum is ended by the page's clock, as the audio clock can stop while the night goes on.
@@ -105,8 +129,8 @@ task watch_for_suspension {
   }
 }
 
-// No hum begins during a suspension, so this clears the room just once. That spares the chime of a
-// key that asks for sound as it's pressed, and again as it's let go.
+// The burrow begins no hum during a suspension, so this clears the room just once. That spares the
+// chime of a key that asks for sound as it's pressed, and again as it's let go.
 fn drop_hums_if_suspended() {
   if end_on_time.running and audible_room() is none { clear_room() }
 }
@@ -130,19 +154,24 @@ action resume() {
 }
 
 fn build_room(context: AudioContext, echo_of_click: AudioBuffer) -> Room {
-  // The limiter makes quiet sounds louder, which the input allows for.
-  input = GainNode(context, gain: 0.6)
   limiter = DynamicsCompressorNode(context, threshold: -9, knee: 0, ratio: 20, attack: 0.001)
+  input = way_into(limiter)
   echo = ConvolverNode(context, buffer: echo_of_click)
   echo_volume = GainNode(context, gain: 0.45)
   output = GainNode(context)
-  input.connect(limiter)
   input.connect(echo)
   echo.connect(echo_volume)
   echo_volume.connect(limiter)
   limiter.connect(output)
   output.connect(context.destination)
-  Room { context, input, output, echo_of_click }
+  Room { context, input, chorus: way_into(limiter), limiter, output, echo_of_click }
+}
+
+// The limiter makes quiet sounds louder, which this allows for.
+fn way_into(limiter: DynamicsCompressorNode) -> GainNode {
+  way_in = GainNode(limiter.context, gain: 0.6)
+  way_in.connect(limiter)
+  way_in
 }
 
 // A room's echo of a single click is a hiss that dies away.
@@ -175,25 +204,26 @@ fn strike(open: Room, hertz: F64, volume: F64, seconds: F64, delay: F64 = 0.0) {
   tone.stop(start + seconds)
 }
 
-fn sing(open: Room, singer: Voice, note: Note, pan: F64 = 0.0) -> AudioNode {
-  start = open.context.current_time + singer.lateness
-  end = open.context.current_time + hum_seconds
-  tone = throat(open.context, singer, note, start, end)
-  envelope = GainNode(open.context, gain: 0)
+fn sing(who: Who, note: Note, way_in: GainNode) -> AudioNode {
+  (context, singer) = (way_in.context, voice(who))
+  start = context.current_time + singer.lateness
+  end = context.current_time + hum_seconds
+  tone = throat(context, singer, note, start, end)
+  envelope = GainNode(context, gain: 0)
   envelope.gain.set_value_at_time(0, start)
   envelope.gain.linear_ramp_to_value_at_time(singer.volume, start + 0.12)
   envelope.gain.linear_ramp_to_value_at_time(singer.volume * 0.8, end - hum_fade_seconds)
   envelope.gain.linear_ramp_to_value_at_time(0, end)
-  place = StereoPannerNode(open.context, pan: pan)
+  place = StereoPannerNode(context, pan: (F64(Int(who)) - 2.5) * 0.28)
   tone.connect(envelope)
   envelope.connect(place)
-  place.connect(open.input)
+  place.connect(way_in)
   place
 }
 
 // A small singer slides up to the note, and begins to quiver once it's there.
 fn throat(
-  context: AudioContext,
+  context: BaseAudioContext,
   singer: Voice,
   note: Note,
   start: F64,
