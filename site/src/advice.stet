@@ -103,12 +103,12 @@ fn about_fidgeting(night: Night) -> Text? {
   warning = if at_risk.is_empty() {
     ""
   } else {
-    " But {are(at_risk)} stirring, and might be woken by it."
+    " But {words.are(at_risk)} stirring, and might be woken by it."
   }
 
   starred = Note.all.filter(note => has_star(note, night)).map(note => note.name)
   keys = if starred.is_empty() { "" } else { ": {words.listed(starred, "or")}" }
-  "{are(fidgeters)} fidgeting. Play a key marked ✦ for a surprise{keys}.{warning}"
+  "{words.are(fidgeters)} fidgeting. Play a key marked ✦ for a surprise{keys}.{warning}"
 }
 
 fn about_progress(night: Night) -> Text {
@@ -119,17 +119,17 @@ fn about_progress(night: Night) -> Text {
 
   awake = those(night, youngster => youngster.is_awake())
   if lesson(night) is some(text) {
-    return if awake.size <= 2 { "Only {are(awake)} still awake. {text}" } else { text }
+    return if awake.size <= 2 { "Only {words.are(awake)} still awake. {text}" } else { text }
   }
 
   singers =
     those(night, youngster => youngster.is_drowsy() and singing.has_voice(youngster, night.number))
   if not singers.is_empty() {
-    return "{are(singers)} drowsy enough to hum. Try lifting your hands."
+    return "{words.are(singers)} drowsy enough to hum. Try lifting your hands."
   }
 
   if awake.size <= 2 {
-    return "Only {are(awake)} still awake. Keep the tune simple, before the others' naps run out."
+    return "Only {words.are(awake)} still awake. Keep the tune simple, before the others' naps run out."
   }
 
   if night.number == 1
@@ -139,10 +139,6 @@ fn about_progress(night: Night) -> Text {
   }
 
   "Keep going. The dots on each key show who it would soothe next."
-}
-
-fn are(some_of_them: [Who]) -> Text {
-  "{words.names(some_of_them)} {if some_of_them.size == 1 { "is" } else { "are" }}"
 }
 
 // The marks on a key say what its note would do, unless it's rushed.

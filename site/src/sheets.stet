@@ -58,6 +58,10 @@ view Help() {
       <b>"Hear it by heart. "</b>
       "They sing a taught song when you lift your hands. Once they get through it with no note from you, and that night is won, they know it by heart."
     </li>
+    <li>
+      <b>"Show it off. "</b>
+      "In the Songbook, Listen to a song that's by heart, and they hum along with the music box, drowsy or not, and even if they're fidgeting. Sleepers and those still too shy stay quiet, and nobody hums a step that it hasn't heard. A line under the song says who's humming, even when the page is muted. Listening changes nothing in the night or the diary."
+    </li>
   </ul>
   <p class="aside">"Tap a youngster to see what it has learned."</p>
 }

@@ -13,6 +13,7 @@ li {
 
 .name { font: 700 1.1rem/1.2 var(--font-heading); overflow-wrap: anywhere }
 .notes { grid-area: 2 / 1 / auto / -1 }
+.humming { grid-area: 3 / 1 / auto / -1; margin: 0; color: var(--moonlight); font: italic 1rem/1.25 var(--font-heading) }
 .buttons { display: flex; gap: 0.25rem }
 .title { display: flex; flex-wrap: wrap; align-items: baseline; gap: 0 0.7rem }
 label { display: flex; align-items: center; gap: 0.5rem; min-width: 0; color: inherit; opacity: 1 }

@@ -51,12 +51,14 @@ pub view Songbook() {
   // The list takes the focus from a song that's removed.
   <ul class="songs" aria-label="Songs" tabindex="-1">
     <li><Choice id={none} name="No song"/></li>
-    for song in @songs { <Row song={song} on.listen={listen(song)}/> }
+    for song in @songs {
+      <Row song={song} is_playing={@playing == song} on.listen={listen(song)}/>
+    }
   </ul>
   <Composer/>
 }
 
-view Row(song: Song, on.listen) {
+view Row(song: Song, is_playing: Bool, on.listen) {
   live progress = if @tonights_song == song and game.tonight.song_progress() is some(tonights) {
     tonights
   } else {
@@ -85,6 +87,9 @@ view Row(song: Song, on.listen) {
         <Icon name={icons.play}/>"Listen"
       </button>
     </div>
+    if is_playing and not music_box.singers.is_empty() {
+      <p class="humming" role="status">"{words.are(music_box.singers)} humming."</p>
+    }
   </li>
 }
 

@@ -171,4 +171,7 @@ test "How to play explains songs" {
   tab = open_tab("/")
   tab.click("How to play")
   expect ["Songbook", "♪", "three times", "by heart"].all(it => tab.has_text(css(".help"), it))
+  expect ["hum along", "too shy", "who's humming", "muted"].all(
+    it => tab.has_text(css(".help"), it)
+  )
 }

@@ -19,6 +19,10 @@ pub fn names(several: [Who]) -> Text {
   if several.is_empty() { "nobody" } else { listed(several.map(who => name(who)), "and") }
 }
 
+pub fn are(some_of_them: [Who]) -> Text {
+  "{names(some_of_them)} {if some_of_them.size == 1 { "is" } else { "are" }}"
+}
+
 // Gives "do", "do or re" and "do, re or mi".
 pub fn listed(items: [Str], joiner: Str) -> Text {
   if items.size < 2 { return items.join("") }
