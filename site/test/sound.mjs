@@ -3,7 +3,8 @@
 import assert from "node:assert/strict"
 import { test } from "node:test"
 import {
-  assertBetween, assertPitch, dusk, hertzOf, litter, notes, record, silence, singersOn, upTheScale,
+  assertBetween, assertPitch, dusk, hertzOf, litter, notes, octaveOf, record, silence, singersOn,
+  upTheScale,
 } from "./support/listening.mjs"
 
 test("each key chimes at once, at its own pitch, and dies away", async () => {
@@ -49,9 +50,6 @@ test("hammering every key doesn't overload the loudspeaker", async () => {
 
   assertBetween(0.3, tape.peak(), 1, "the peak")
 })
-
-// Pip, Thimble and Wren have the high voices.
-const octaveOf = { moss: 1, pip: 2, clover: 1, thimble: 2, bramble: 1, wren: 2 }
 
 // This takes each step between two different notes just once, so a stranger is slow to join in.
 const everyStep = [..."01234024130314204321"].map(place => notes[place])

@@ -17,6 +17,12 @@ export class Clip {
     return new Clip(this.sampleRate, this.channels.map(samples => samples.subarray(start, end)))
   }
 
+  // What this clip has that the other, of the same length, doesn't.
+  minus(other) {
+    return new Clip(this.sampleRate, this.channels.map((samples, channel) =>
+      samples.map((sample, at) => sample - other.channels[channel][at])))
+  }
+
   // A loudspeaker distorts anything over 1.
   peak() {
     return Math.max(...this.channels.map(samples =>

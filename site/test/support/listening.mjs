@@ -13,6 +13,9 @@ export const hertzOf = note => 440 * 2 ** (semitonesFromA[note] / 12)
 export const notes = Object.keys(semitonesFromA)
 export const litter = ["moss", "pip", "clover", "thimble", "bramble", "wren"]
 
+// Pip, Thimble and Wren have the high voices.
+export const octaveOf = { moss: 1, pip: 2, clover: 1, thimble: 2, bramble: 1, wren: 2 }
+
 // This is 80 dB below the most that a loudspeaker takes.
 export const silence = 0.0001
 

@@ -91,6 +91,9 @@ globalThis.recorder = (() => {
     // A browser suspends sound for a phone call, or if it doesn't count a touch as a press.
     suspendSound() { isResumed = false },
 
+    // It may also be slow to start, and then there's no sound until `restoreSound`.
+    holdSoundBack() { mayResume = false },
+
     // It tells the page some time after that, and may bring sound back without being asked.
     async announceSuspension() {
       tape.dispatchEvent(new Event("statechange"))
