@@ -22,7 +22,8 @@ with Speaker = Synth {}
 
 // These claims cover every handler, action and task, including any that's added later.
 
-// A hum only reaches the speaker as a voice that the rules chose.
+// A hum only reaches the speaker as a voice that the rules chose. For the songbook's, that's
+// claimed by `music_box.play_note`.
 claim before Speaker.hum(who, note) {
   any Night.play(_, _) returned some(sound) { sound.voices.has(who) and sound.turn.note == note }
     or any Night.tick(_) returned some(sound) { sound.voices.has(who) and sound.turn.note == note }

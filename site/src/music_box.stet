@@ -2,6 +2,7 @@
 import ./cast { Who }
 import ./chorus
 import ./game
+import ./night { Night }
 import ./shelf
 import ./song { Song }
 import ./speaker { Speaker }
@@ -28,6 +29,11 @@ fn end_performance() {
 }
 
 pub fn play(song: Song) {
+  // Listening plays no note in the burrow, lets no time pass there, and saves nothing.
+  claim never uses Night.play
+  claim never uses Night.tick
+  claim never uses Storage.set
+
   _performance = Performance {}
   for place in 0..song.notes.size {
     play_note(song, place)
@@ -36,13 +42,23 @@ pub fn play(song: Song) {
 }
 
 fn play_note(song: Song, place: Size) {
+  proved require place < song.notes.size
+
+  // The voices are those that the rules chose for this note, from the night as it was when the note
+  // began.
+  claim before Speaker.hum_along(who, note) {
+    chorus.voices(old game.tonight, old shelf.latest, song, place).has(who)
+      and note == song.notes[place]
+  }
+
   note = song.notes[place]
-  @singers = chorus.voices(game.tonight, shelf.latest, song, place)
+  voices = chorus.voices(game.tonight, shelf.latest, song, place)
+  @singers = voices
 
   // Only the first note comes with a press. If the browser has since suspended sound, the others
   // are left out, or they'd all be heard at once when it came back.
   if place > 0 and not Speaker.is_audible() { return }
   chime(note)
   if game.is_muted { return }
-  for who in @singers { Speaker.hum_along(who, note) }
+  for who in voices { Speaker.hum_along(who, note) }
 }
