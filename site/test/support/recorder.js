@@ -11,6 +11,7 @@ globalThis.recorder = (() => {
   let nowMs = 0, lastTimer = 0
   performance.now = () => nowMs
   Date.now = () => startDate + nowMs
+  Object.defineProperty(Event.prototype, "timeStamp", { get() { return this.pressedMs ?? nowMs } })
   globalThis.clearTimeout = id => timers.delete(id)
   globalThis.setTimeout = (run, ms = 0) => {
     timers.set(++lastTimer, { run, dueMs: nowMs + ms })
@@ -46,9 +47,8 @@ globalThis.recorder = (() => {
     await paused
   }
 
-  async function advanceClock() {
-    nowMs += stepMs
-    for (const [id, timer] of [...timers]) {
+  async function runTimers() {
+    for (const [id, timer] of [...timers].sort(([, one], [, other]) => one.dueMs - other.dueMs)) {
       if (timer.dueMs <= nowMs && timers.delete(id)) timer.run()
     }
 
@@ -86,6 +86,14 @@ globalThis.recorder = (() => {
         buttonNamed(label).dispatchEvent(new PointerEvent(type, { bubbles: true }))
         await settle()
       }
+    },
+
+    // A key that was pressed a while ago only reaches the page now.
+    async pressLate(label, seconds) {
+      const press = new PointerEvent("pointerdown", { bubbles: true })
+      press.pressedMs = nowMs - Math.round(seconds * 1000)
+      buttonNamed(label).dispatchEvent(press)
+      await settle()
     },
 
     // A browser suspends sound for a phone call, or if it doesn't count a touch as a press.
@@ -128,9 +136,18 @@ globalThis.recorder = (() => {
     async wait(seconds) {
       for (let step = 0; step < Math.round(seconds * 1000 / stepMs); step += 1) {
         await recordStep()
-        await advanceClock()
+        nowMs += stepMs
+        await runTimers()
       }
     },
+
+    // Time passes, but the page is too busy to run. Its timers wait for `recover` or `wait`.
+    async stall(seconds) {
+      await this.ringOut(seconds)
+      nowMs += Math.round(seconds * 1000)
+    },
+
+    recover: runTimers,
 
     // Goes on recording while the page's clock stands still, so that no new note begins.
     async ringOut(seconds) {
