@@ -2,7 +2,7 @@
 // Records the built page as sound.mjs does, on a device that's slow or that stalls.
 import assert from "node:assert/strict"
 import { test } from "node:test"
-import { dusk, record } from "./support/listening.mjs"
+import { dusk, record, upTheScale } from "./support/listening.mjs"
 
 const lullaby = ["mi", "sol", "mi", "re", "do"]
 
@@ -51,4 +51,60 @@ test("two notes a fifth of a second apart are rushed on a slow device too", asyn
     await page.pressLate("mi", 0.2)
     assert.ok(await isRushed(page))
   })
+})
+
+test("notes that reach the page 0.5 s apart aren't rushed, whenever they were pressed", async () => {
+  await record(dusk(1), async page => {
+    for (const seconds of [0.5, 0.6, 1, 2.1, 5]) {
+      for (const sooner of [0, 0.2, seconds - 0.1]) {
+        await page.stall(seconds)
+        await page.pressLate("mi", sooner)
+        assert.ok(!await isRushed(page), `${seconds} s apart, and pressed ${sooner} s sooner`)
+      }
+    }
+  })
+})
+
+test("notes pressed 0.5 s apart aren't rushed, even if the timers get in first", async () => {
+  await record(dusk(1), async page => {
+    await page.click("mi")
+    await page.stall(1.8)
+    await page.recover()
+    for (const sooner of [1.3, 0.8, 0.3]) {
+      await page.pressLate("sol", sooner)
+      assert.ok(!await isRushed(page), `the note that was pressed ${sooner} s ago`)
+    }
+
+    await page.pressLate("sol", 0.1)
+    assert.ok(await isRushed(page))
+  })
+})
+
+test("a stall before a dialog counts, but not the dialog, or a stall past 2 s", async () => {
+  const [plain, stalled] = [[], []]
+  await record(dusk(5, upTheScale), async page => {
+    await page.click("Just listen")
+    for (const seconds of [1.5, 1, 2.1]) {
+      await page.wait(seconds)
+      plain.push(await page.burrow())
+    }
+  })
+
+  await record(dusk(5, upTheScale), async page => {
+    await page.click("Just listen")
+    await page.stall(1.5)
+    await page.click("Diary")
+    await page.stall(3)
+    await page.click("Close")
+    stalled.push(await page.burrow())
+    await page.wait(1)
+    stalled.push(await page.burrow())
+
+    // The stall is counted from the next tick, which is a tenth of a second off.
+    await page.stall(30)
+    await page.recover()
+    stalled.push(await page.burrow())
+  })
+
+  assert.deepEqual(stalled, plain)
 })

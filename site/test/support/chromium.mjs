@@ -1,4 +1,4 @@
-// Serves the built site, and opens it in Chromium with recorder.js in place of the loudspeaker.
+// Serves the built site, and opens it in Chromium, usually with recorder.js for a loudspeaker.
 import { spawn, spawnSync } from "node:child_process"
 import { once } from "node:events"
 import { mkdtempSync, readFileSync, rmSync } from "node:fs"
@@ -64,12 +64,13 @@ export async function startBrowser(siteFolder) {
   ], { stdio: ["ignore", "ignore", "ignore", "pipe", "pipe"] })
   const send = connect(child)
 
-  // Gives `use` a page that has this diary saved. Each of its methods calls the recorder's.
-  async function withPage(diary, use) {
+  // Gives `use` a page that has this diary saved, and a way to send it DevTools commands. Each of
+  // the page's methods calls that of the `recorder` which `script` defines.
+  async function withPage(diary, use, script = recorder) {
     const { browserContextId } = await send("Target.createBrowserContext")
     const { targetId } = await send("Target.createTarget", { url: "about:blank", browserContextId })
     const { sessionId } = await send("Target.attachToTarget", { targetId, flatten: true })
-    const source = `${recorder}\nlocalStorage.diary = ${JSON.stringify(JSON.stringify(diary))}`
+    const source = `${script}\nlocalStorage.diary = ${JSON.stringify(JSON.stringify(diary))}`
     await send("Page.enable", {}, sessionId)
     await send("Page.addScriptToEvaluateOnNewDocument", { source }, sessionId)
     await send("Page.navigate", { url: `http://127.0.0.1:${server.address().port}/` }, sessionId)
@@ -86,7 +87,7 @@ export async function startBrowser(siteFolder) {
 
     try {
       await page.untilDrawn()
-      return await use(page)
+      return await use(page, (method, params) => send(method, params, sessionId))
     } finally {
       await send("Target.disposeBrowserContext", { browserContextId })
     }

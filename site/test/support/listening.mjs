@@ -4,7 +4,7 @@ import { after } from "node:test"
 import { startBrowser } from "./chromium.mjs"
 import { Clip } from "./clip.mjs"
 
-const browser = await startBrowser(process.env.SITE)
+export const browser = await startBrowser(process.env.SITE)
 after(() => browser.stop())
 
 // Worked out from concert A, and not taken from the page: C, D, E, G and A above middle C.

@@ -32,6 +32,32 @@ globalThis.recorder = (() => {
     async resume() { isResumed ||= mayResume }
   }
 
+  // Only a voice has a waveform of its own, and each is then given its nest's place in the stereo.
+  const hums = []
+  globalThis.OscillatorNode = class extends OscillatorNode {
+    constructor(context, options) {
+      super(context, options)
+      if (options.periodicWave) hums.push(this.hum = {})
+    }
+
+    start(time) {
+      if (this.hum) this.hum.start = Math.max(time, tapeMs / 1000)
+      super.start(time)
+    }
+
+    stop(time) {
+      if (this.hum) this.hum.end = time
+      super.stop(time)
+    }
+  }
+
+  globalThis.StereoPannerNode = class extends StereoPannerNode {
+    constructor(context, options) {
+      super(context, options)
+      hums.at(-1).nest = Math.round(options.pan / 0.28 + 2.5)
+    }
+  }
+
   function roll() {
     if (rendering) OfflineAudioContext.prototype.resume.call(tape)
     else rendering = tape.startRendering()
@@ -129,6 +155,21 @@ globalThis.recorder = (() => {
     texts: selector => [...document.querySelectorAll(selector)].map(found => found.textContent),
 
     attribute: (selector, name) => document.querySelector(selector).getAttribute(name),
+
+    // Each voice that has been begun, with its start and end on the tape, and its nest from 0 to 5.
+    hums: () => hums,
+
+    // What the page shows of the night.
+    burrow() {
+      const all = selector => [...document.querySelectorAll(selector)]
+      return {
+        words: this.texts(".mood, .murmurs, .bead, .bedside"),
+        meters: all(".meter").map(meter => meter.ariaValueNow),
+        areAsleep: all(".bed").map(bed => bed.querySelector(".zzz") !== null),
+      }
+    },
+
+    nightsSaved: () => JSON.parse(localStorage.diary).nights.length,
 
     // The seconds of tape so far.
     time: () => tapeMs / 1000,
