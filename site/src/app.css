@@ -1,4 +1,4 @@
-.page { display: grid; grid-template: auto 1fr / minmax(0, 1fr); min-height: 100dvh; background: var(--earth); color: var(--cream) }
+.page { display: grid; grid-template: auto 1fr / minmax(0, 1fr); min-height: 100dvh; background: var(--earth); color: var(--cream); outline: none }
 header, main { position: relative; isolation: isolate }
 
 header { display: flex; align-items: flex-start; justify-content: space-between; gap: 0.5rem; height: clamp(5rem, 14.5dvh, 11rem); padding: clamp(0.5rem, 2dvh, 1.5rem) clamp(0.8rem, 3vw, 2.5rem) }

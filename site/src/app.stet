@@ -24,8 +24,8 @@ with Speaker = Synth {}
 
 // A hum only reaches the speaker as a voice that the rules chose. For the songbook's, that's
 // claimed by `music_box.play_note`.
-claim before Speaker.hum(who, note) {
-  any Night.play(_, _) returned some(sound) { sound.voices.has(who) and sound.turn.note == note }
+claim before Speaker.hum(who, note, _) {
+  any Night.play(_, _, _) returned some(sound) { sound.voices.has(who) and sound.turn.note == note }
     or any Night.tick(_) returned some(sound) { sound.voices.has(who) and sound.turn.note == note }
 }
 
@@ -65,8 +65,15 @@ claim before shelf.erase() { dialog.confirm returned true }
 claim before shelf.remove_song(_) { dialog.confirm returned true }
 
 view Page() {
-  // A finger only counts as permission to make sound once it's lifted.
-  <div class="page dark" on.keydown={keys.press(event)} on.pointerup={Speaker.switch_on()}>
+  // A finger only counts as permission to make sound once it's lifted. The page takes the focus
+  // because a key that's typed with nothing focused comes without the time of its press.
+  <div
+    class="page dark"
+    tabindex="-1"
+    autofocus
+    on.keydown={keys.press(event)}
+    on.pointerup={Speaker.switch_on()}
+  >
     <header>
       <Sky night_number={game.tonight.number}/>
       <hgroup>

@@ -107,3 +107,8 @@ test "a sleeper's meter runs down with its nap, and it wakes drowsy" {
   wait(6s)
   expect tab.texts(css("#wren .mood")) == ["drowsy"]
 }
+
+test "the page starts with the focus, unless there's Just listen to take it" {
+  expect open_tab("/").is_focused(css(".page"))
+  expect open_night(5).is_focused("Just listen")
+}

@@ -2,6 +2,7 @@
 import ./advice { advice, at_dusk }
 import ./diary
 import ./game
+import ./metronome { Press }
 import ./night { breath }
 import ./shelf
 import ./words
@@ -24,7 +25,9 @@ view Dusk() {
     {at_dusk(game.tonight, shelf.latest, shelf.songbook.songs())}
   </p>
   if breath(game.tonight.number) is none {
-    <button class="primary" autofocus on.click={game.begin()}>"Just listen"</button>
+    <button class="primary" autofocus on.click={game.begin(Press(event.time_stamp))}>
+      "Just listen"
+    </button>
   }
 }
 

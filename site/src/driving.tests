@@ -4,6 +4,7 @@ import test_tabs { BrowserTab, becomes_true, css, open_blank_tab, role, wait }
 import ./cast { Who }
 import ./diary { Diary }
 import ./helpers { follow_to_the_end, lullaby, pass_time, play_slowly, play_to_the_end }
+import ./metronome { PageTime }
 import ./song { Song, first_songs }
 import ./speaker { Speaker }
 import ./tune { Note }
@@ -15,7 +16,8 @@ pub SilentSpeaker is Speaker {
   fn is_audible(self) -> Bool { true }
   fn set_muted(self, _is_muted: Bool) {}
   fn chime(self, _note: Note) {}
-  fn hum(self, _who: Who, _note: Note) {}
+  fn hum(self, _who: Who, _note: Note, _due: PageTime) {}
+  fn end_overdue_hums(self) {}
   fn hum_along(self, _who: Who, _note: Note) {}
   fn hush(self) {}
   fn chirp(self) {}

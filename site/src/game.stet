@@ -1,7 +1,8 @@
 // The night that's being played, and the clock that moves it on.
 import storage
-import ./cast { Who, ticks_a_second }
+import ./cast { Who }
 import ./garland { Bead, most_beads }
+import ./metronome { Metronome, PageTime, Press, now }
 import ./night { Night, Sound }
 import ./shelf
 import ./speaker { Speaker }
@@ -20,6 +21,9 @@ pub var beads: List<Bead> = []
 
 // The clock waits at dusk until the player is ready.
 pub var has_begun = false
+
+// This is none while the night waits.
+var clock: Metronome? = none
 
 pub type Sheet = profile(Who) | help | diary | songbook
 
@@ -48,6 +52,7 @@ pub fn start_next_night() {
   @as_last_left = @tonight
   @beads = []
   @has_begun = false
+  @clock = none
 }
 
 // Until the night begins, it's set up afresh whenever any tab changes the choice.
@@ -64,28 +69,51 @@ pub fn start_new_litter() {
   start_next_night()
 }
 
-pub fn begin() {
-  Speaker.switch_on()
+pub fn begin(press: Press) {
+  if not @has_begun and not @is_waiting { @clock = Metronome(press.made_at) }
   @has_begun = true
+  Speaker.switch_on()
 }
 
-pub fn play(note: Note) {
+// A note comes between the same two ticks however late the page hears of it, unless the second has
+// already been taken.
+pub fn press_key(note: Note, press: Press) {
+  claim play.calls.size == 1
+  claim before play(played, _, _) { played == note }
+
+  begin(press)
+  catch_up(press.made_at)
+  if edit @clock is some(clock) {
+    play(note, clock.note_press(press), max(press.made_at, clock.last_tick_at()))
+  } else {
+    play(note, false, press.made_at)
+  }
+}
+
+// Takes every tick that has come by this time.
+fn catch_up(time: PageTime) {
+  while not @tonight.is_won() and edit @clock is some(clock) {
+    tick(clock.take_tick(time) else return)
+  }
+}
+
+fn play(note: Note, is_patient: Bool, due: PageTime) {
   claim Night.play.calls.size == 1 and perform.calls.size == 1
-  claim before Night.play(_, played) { played == note }
-  claim before perform(made) { last Night.play returned chosen and chosen == made }
+  claim before Night.play(_, played, _) { played == note }
+  claim before perform(made, _) { last Night.play returned chosen and chosen == made }
 
-  begin()
-  perform(@tonight.play(note))
+  perform(@tonight.play(note, is_patient: is_patient), due)
 }
 
-fn tick() {
+fn tick(due: PageTime) {
   claim Night.tick.calls.size == 1 and perform.calls.size == 1
-  claim before perform(made) { last Night.tick returned chosen and chosen == made }
+  claim before perform(made, _) { last Night.tick returned chosen and chosen == made }
 
-  perform(@tonight.tick())
+  Speaker.end_overdue_hums()
+  perform(@tonight.tick(), due)
 }
 
-fn perform(made: Sound?) {
+fn perform(made: Sound?, due: PageTime) {
   // Each voice is that of a youngster who's on the screen now, awake and humming that note.
   proved require if made is some(sound) {
     every who in sound.voices {
@@ -93,13 +121,13 @@ fn perform(made: Sound?) {
     }
   }
 
-  claim before speaker.sound_out(sound) { made == sound and not speaker.sound_out called }
+  claim before speaker.sound_out(sound, _) { made == sound and not speaker.sound_out called }
 
   @as_last_left = @tonight
   sound = made else return
   @beads.push(Bead { place: @tonight.notes_so_far(), sound })
   if @beads.size > most_beads { _ = @beads.remove(0) }
-  if not @is_muted { speaker.sound_out(sound) }
+  if not @is_muted { speaker.sound_out(sound, due) }
 }
 
 var is_in_view = Window.is_visible()
@@ -112,15 +140,29 @@ task watch_visibility {
 }
 
 // A hidden tab's timers are too slow to keep a tune, so the night waits.
+live is_waiting = not @is_in_view or @open_sheet is not none
+
 task keep_time {
-  run while @has_begun and @is_in_view and @open_sheet is none and not @tonight.is_won()
+  run while @has_begun and not @is_waiting and not @tonight.is_won()
 
-  while not @tonight.is_won() {
-    await sleep(1s / ticks_a_second)
-    tick()
+  if @clock is none { @clock = Metronome(now()) }
+  while not @tonight.is_won() and @clock is some(clock) {
+    await sleep(Duration.from_ms(max(clock.next_tick_at - now(), 0)))
+    catch_up(now())
   }
+}
 
-  shelf.record(@tonight)
+task stop_clock {
+  run while @is_waiting
+
+  catch_up(now())
+  @clock = none
+}
+
+task save_win {
+  run while @tonight.is_won()
+
+  if @tonight.is_won() { shelf.record(@tonight) }
 }
 
 // Once the burrow is quiet, the crickets outside can be heard for a little while.

@@ -1,6 +1,7 @@
 // The five keys, for a pointer or a keyboard.
 import ./advice { has_star, marks_in_words, who_would_be }
 import ./game
+import ./metronome { Press }
 import ./tune { Note }
 import ./words
 
@@ -19,7 +20,7 @@ pub fn press(event: KeyEvent) {
     it => event.code == "Key{letter(it)}" or event.code == "Digit{Int(it) + 1}"
   ) else return
   event.prevent_default()
-  game.play(note)
+  game.press_key(note, Press(event.time_stamp))
 }
 
 pub view Keys() {
@@ -37,8 +38,8 @@ view Key(note: Note) {
     aria-keyshortcuts={letter(note)}
     disabled={game.tonight.is_won()}
     style.--pitch={Int(note)}
-    on.pointerdown={if event.button == 0 { game.play(note) }}
-    on.click={if event.click_count == 0 { game.play(note) }}
+    on.pointerdown={if event.button == 0 { game.press_key(note, Press(event.time_stamp)) }}
+    on.click={if event.click_count == 0 { game.press_key(note, Press(event.time_stamp)) }}
     on.keydown.enter={if event.repeat { event.prevent_default() }}
   >
     if game.tonight.last_note == note {

@@ -1,5 +1,6 @@
 // Everything that the page can be heard to do. The tests listen in here.
 import ./cast { Who }
+import ./metronome { PageTime }
 import ./night { Sound }
 import ./tune { Note }
 
@@ -13,7 +14,12 @@ pub port Speaker {
   // Muting silences whatever has already begun.
   set_muted(is_muted: Bool)
   chime(note: Note)
-  hum(who: Who, note: Note)
+
+  // A hum that begins after it was due still ends on time, and one that's very late is left out.
+  hum(who: Who, note: Note, due: PageTime)
+
+  // If the whole device has stalled, there may be some left of a hum that should be over.
+  end_overdue_hums()
 
   // A hum in the songbook, which sounds with the chime before it. `hush` cuts any such hums short.
   hum_along(who: Who, note: Note)
@@ -22,12 +28,12 @@ pub port Speaker {
 }
 
 // The music box plays the player's notes, and each voice hums once.
-pub fn sound_out(sound: Sound) {
+pub fn sound_out(sound: Sound, due: PageTime) {
   claim Speaker.chime.calls.map(call => call.args.note)
     == if sound.is_played { [sound.turn.note] } else { [] }
   claim Speaker.hum.calls.map(call => call.args.who) == sound.voices
-  claim before Speaker.hum(who, note) { sound.voices.has(who) and note == sound.turn.note }
+  claim before Speaker.hum(who, note, _) { sound.voices.has(who) and note == sound.turn.note }
 
   if sound.is_played { Speaker.chime(sound.turn.note) }
-  for who in sound.voices { Speaker.hum(who, sound.turn.note) }
+  for who in sound.voices { Speaker.hum(who, sound.turn.note, due) }
 }

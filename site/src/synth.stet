@@ -1,14 +1,18 @@
 // Makes the music box, the six voices and the crickets out of oscillators.
 import browser
 import random
-import ./cast { Who, ticks_a_second }
+import ./cast { Who }
+import ./metronome { PageTime, now, tick_length }
 import ./speaker { Speaker }
 import ./tune { Note }
 import ./youngster { beat }
 
 // A hum is a tick shorter than its beat, so it's over before its singer can fall asleep.
-const hum_time = 1s * (beat - 1) / ticks_a_second
-const hum_seconds = F64(hum_time.ms()) / 1000.0
+const hum_ms = (beat - 1) * tick_length
+
+// A hum that began any later than this could be heard within half a second of the next.
+const most_late_ms = 300
+
 const hum_fade_seconds = 0.2
 const echo_seconds = 1.4
 
@@ -37,6 +41,11 @@ data Room {
 }
 
 var room: Room? = none
+
+// A hum that's under way. `end` is by the audio clock, and `ends_at` is by the page's.
+data Humming { node: AudioNode, end: F64, ends_at: PageTime }
+
+var hums: List<Humming> = []
 
 pub data Synth {}
 
@@ -71,15 +80,17 @@ pub Synth is Speaker {
     }
   }
 
-  fn hum(self, who: Who, note: Note) {
+  fn hum(self, who: Who, note: Note, due: PageTime) {
     open = audible_room() else return
-    end_on_time(sing(who, note, open.input))
+    if sing(who, note, open.input, due) is some(hum) { end_on_time(hum) }
   }
+
+  fn end_overdue_hums(self) { end_hums(now()) }
 
   // It waits for sound as its chime does, or a song's first note could go unhummed.
   fn hum_along(self, who: Who, note: Note) {
     open = synth.room else return
-    end_on_time(sing(who, note, open.chorus))
+    if sing(who, note, open.chorus, now()) is some(hum) { end_on_time(hum) }
   }
 
   // The next song may begin at once, so it gets a way in of its own.
@@ -109,15 +120,24 @@ fn fade(node: GainNode, volume: F64) {
 }
 
 // A hum is ended by the page's clock, as the audio clock can stop while the night goes on.
-action end_on_time(hum: AudioNode) {
+action end_on_time(hum: Humming) {
   overlap if running
 
-  began = hum.context.current_time
-  await sleep(hum_time)
+  @hums.push(hum)
+  await sleep(Duration.from_ms(max(hum.ends_at - now(), 0)))
+  end_hums(hum.ends_at)
+}
 
-  // The two clocks always differ a little, so it's only a stall if the hum hasn't begun to fade.
-  has_stalled = hum.context.current_time - began < hum_seconds - hum_fade_seconds
-  if has_stalled or audible_room() is none { clear_room() } else { hum.disconnect() }
+// Ends those that should be over by this time.
+fn end_hums(time: PageTime) {
+  over = @hums.filter(hum => hum.ends_at <= time)
+  if over.is_empty() { return }
+  @hums.retain(hum => hum.ends_at > time)
+  for hum in over { hum.node.disconnect() }
+
+  // The two clocks always differ a little, so it's only a stall if a hum hasn't begun to fade.
+  has_stalled = over.any(hum => hum.node.context.current_time < hum.end - hum_fade_seconds)
+  if has_stalled or audible_room() is none { clear_room() }
 }
 
 task watch_for_suspension {
@@ -132,7 +152,7 @@ task watch_for_suspension {
 // The burrow begins no hum during a suspension, so this clears the room just once. That spares the
 // chime of a key that asks for sound as it's pressed, and again as it's let go.
 fn drop_hums_if_suspended() {
-  if end_on_time.running and audible_room() is none { clear_room() }
+  if not @hums.is_empty() and audible_room() is none { clear_room() }
 }
 
 // The echo and the limiter both hold some of a hum that was cut off, so they're replaced too.
@@ -140,7 +160,7 @@ fn clear_room() {
   open = @room else return
   open.output.disconnect()
   @room = build_room(open.context, open.echo_of_click)
-  end_on_time.stop()
+  @hums = []
 }
 
 // A request that the browser doesn't allow yet is never answered, so the next one replaces it.
@@ -204,10 +224,15 @@ fn strike(open: Room, hertz: F64, volume: F64, seconds: F64, delay: F64 = 0.0) {
   tone.stop(start + seconds)
 }
 
-fn sing(who: Who, note: Note, way_in: GainNode) -> AudioNode {
+fn sing(who: Who, note: Note, way_in: GainNode, due: PageTime) -> Humming? {
   (context, singer) = (way_in.context, voice(who))
-  start = context.current_time + singer.lateness
-  end = context.current_time + hum_seconds
+
+  // The audio clock is read first, so that a stall between the two can only shorten the hum.
+  audio_now = context.current_time
+  late_ms = now() - due
+  if late_ms > most_late_ms { return none }
+  start = audio_now + singer.lateness
+  end = audio_now + F64(hum_ms - late_ms) / 1000.0
   tone = throat(context, singer, note, start, end)
   envelope = GainNode(context, gain: 0)
   envelope.gain.set_value_at_time(0, start)
@@ -218,7 +243,7 @@ fn sing(who: Who, note: Note, way_in: GainNode) -> AudioNode {
   tone.connect(envelope)
   envelope.connect(place)
   place.connect(way_in)
-  place
+  Humming { node: place, end, ends_at: due + hum_ms }
 }
 
 // A small singer slides up to the note, and begins to quiver once it's there.
