@@ -1,8 +1,8 @@
 import random
 import test_tabs { BrowserTab, css, open_tab, wait }
 import ./driving {
-  SilentSpeaker, choose, diary_following, listen_until_won, open_after, open_night, type_tune,
-  write_song,
+  SilentSpeaker, au_clair, choose, diary_following, diary_struggling_with, listen_until_won,
+  open_after, open_night, open_with_song, type_tune, write_song,
 }
 import ./helpers
 import ./practice { Practice }
@@ -345,5 +345,71 @@ test "on night 1, a song that has just been taught is the one to keep playing" {
   tab.click("Close")
   choose(tab, name)
   type_tune(tab, "gfd".repeat(3))
+  expect tab.texts(said) == [text]
+}
+
+const carrying = "They're carrying the tune. Listen, or play a key to take it back."
+const tired = "They've tired of Au clair de la lune, and are singing their own way."
+
+const needing_help =
+  "It's getting late, and they could use your help. Play a key to take the tune back."
+
+fn listen_to_au_clair() -> BrowserTab {
+  tab = open_with_song(diary_struggling_with(au_clair), au_clair)
+  tab.click("Just listen")
+  tab
+}
+
+test "the advice says that they've tired of the song, until it asks for help" {
+  set_time_limit(120s)
+  tab = listen_to_au_clair()
+
+  // Their hundredth note begins at 1:31.1.
+  for (time, text) in [(91s, carrying), (100ms, tired), (18900ms, tired), (15s, needing_help)] {
+    wait(time)
+    expect tab.texts(said) == [text]
+  }
+
+  wait(35s)
+  expect tab.is_visible("They sang themselves to sleep.")
+}
+
+test "a note from me has them take up the song again" {
+  set_time_limit(120s)
+  tab = listen_to_au_clair()
+  wait(114s)
+  expect tab.texts(said) == [tired] and tab.texts(css(".key:has(.due) .syllable")) == ["do"]
+  tab.press("a")
+  wait(1100ms)
+  for note in ["do", "do", "re", "mi", "re"] {
+    wait(900ms)
+    expect tab.texts(css(".bead")).last() == note and tab.texts(said) == [carrying]
+  }
+
+  wait(400ms)
+  expect tab.texts(said) == [needing_help]
+}
+
+test "late at night, the advice is to keep playing a taught song, unless it's tangled" {
+  set_time_limit(120s)
+  (song, round, later, text) = each(
+    (
+      Song { id: "dad", name: "Dad's song", notes: [:la, :sol, :mi] },
+      "gfd",
+      "gf",
+      "It's getting late. Keep playing Dad's song.",
+    ),
+    (
+      au_clair,
+      "aaasdsadssa",
+      "a",
+      "It's getting late, and Au clair de la lune may be too tangled. A simple tune is easier to follow, such as mi, sol, mi, re, do.",
+    ),
+  )
+
+  tab = open_with_song(Diary(), song)
+  type_tune(tab, round.repeat(3))
+  wait(125s)
+  type_tune(tab, later)
   expect tab.texts(said) == [text]
 }

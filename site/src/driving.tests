@@ -1,9 +1,10 @@
 // Helpers for the tests that drive the page.
 import json
 import test_tabs { BrowserTab, becomes_true, css, open_blank_tab, role, wait }
+import ./book { Book }
 import ./cast { Who }
 import ./diary { Diary }
-import ./helpers { follow_to_the_end, lullaby, pass_time, play_slowly, play_to_the_end }
+import ./helpers { follow_to_the_end, key_for, key_to_follow, lullaby, pass_time, play_slowly, play_to_the_end }
 import ./metronome { PageTime }
 import ./song { Song, first_songs }
 import ./speaker { Speaker }
@@ -85,12 +86,46 @@ pub fn diary_that_moss_slept_through() -> Diary {
   diary
 }
 
+pub const au_clair = Song {
+  id: "au-clair",
+  name: "Au clair de la lune",
+  notes: [:do, :do, :do, :re, :mi, :re, :do, :mi, :re, :re, :do],
+}
+
+// Night 5's dusk, when each night has had two minutes of the song, and then the suggested tune.
+pub fn diary_struggling_with(song: Song) -> Diary {
+  var diary = Diary()
+  for _ in 1..5 {
+    var night = diary.next_night(song: song), at = 0
+    while not night.is_won() {
+      expect night.ticks < 9000
+      note = if night.ticks < 1200 { key_to_follow(night) } else { key_for(lullaby[at % 5], night) }
+      if night.ticks >= 1200 and note == lullaby[at % 5] { at += 1 }
+      play_slowly(edit night, [note])
+    }
+
+    diary.record(night)
+  }
+
+  diary
+}
+
 pub fn open_night(number: Int) -> BrowserTab { open_after(diary_before(number)) }
 
 pub fn open_after(diary: Diary) -> BrowserTab {
   tab = open_blank_tab()
   tab.store(:local, "diary", json.encode(diary))
   tab.visit("/")
+  tab
+}
+
+// The same, with a song of one's own in the book, and chosen.
+pub fn open_with_song(diary: Diary, song: Song) -> BrowserTab {
+  var book = Book()
+  book.add(song.id, song.name, song.notes)
+  book.choose(song.id)
+  tab = open_after(diary)
+  tab.store(:local, "songbook", json.encode(book))
   tab
 }
 

@@ -42,14 +42,17 @@ pub fn play_to_the_end(edit night: Night, tune: [Note]) {
   }
 }
 
-// The due key, unless only other keys have a star, and then the lowest of those.
-pub fn key_to_follow(night: Night) -> Note {
-  due = night.due_note() else panic("no note is due")
-  if has_star(due, night) {
-    due
+// The tune's next key, unless only other keys have a star, and then the lowest of those.
+pub fn key_for(next: Note, night: Night) -> Note {
+  if has_star(next, night) {
+    next
   } else {
-    Note.all.first_where(note => has_star(note, night)) else due
+    Note.all.first_where(note => has_star(note, night)) else next
   }
+}
+
+pub fn key_to_follow(night: Night) -> Note {
+  key_for(night.due_note() else panic("no note is due"), night)
 }
 
 pub fn follow_to_the_end(edit night: Night) {

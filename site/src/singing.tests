@@ -1,5 +1,5 @@
 import random
-import ./driving { diary_following }
+import ./driving { au_clair, diary_following, diary_struggling_with }
 import ./helpers {
   dusk_of, first_night, lullaby, night_after, pass_time, play_slowly, play_to_the_end,
 }
@@ -172,4 +172,21 @@ test "nobody hums a due note by a step that it hasn't heard" {
   _ = night.play(:la)
   expect night.due_note() == :mi and listen(edit night, ticks: 40).is_empty()
   expect listen(edit night, ticks: 28).map(sound => sound.turn.note) == [:mi, :sol, :mi, :re]
+}
+
+test "they keep to a tangled song for 100 notes, and then sing themselves to sleep without it" {
+  var night = diary_struggling_with(au_clair).next_night(song: au_clair)
+  hummed = listen(edit night).map(sound => sound.turn.note)
+  round = au_clair.notes
+  expect hummed[..100]
+    == (
+      List.filled(5, round).flat_map(it => it) + [:do, :do, :do] + round + round + round + round
+    )[..100]
+  expect night.is_won() and 1400 <= night.ticks <= 1600
+}
+
+test "they're asleep before they can tire of any of the first three songs" {
+  (place, ticks, notes) = each((0, 443, 47), (1, 479, 51), (2, 443, 47))
+  var night = diary_following(5, song: first_songs[place]).next_night(song: first_songs[place])
+  expect listen(edit night).size == notes and night.is_won() and night.ticks == ticks
 }
