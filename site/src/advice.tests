@@ -5,7 +5,7 @@ import ./driving {
   open_after, open_night, open_with_song, type_tune, write_song,
 }
 import ./helpers
-import ./practice { Practice }
+import ./practice { Practice, Progress }
 import ./song { first_songs }
 import ./speaker { Speaker }
 
@@ -412,4 +412,34 @@ test "late at night, the advice is to keep playing a taught song, unless it's ta
   wait(125s)
   type_tune(tab, later)
   expect tab.texts(said) == [text]
+}
+
+test "late at night, only a taught song that goes three ways from a note is called tangled" (
+  seed: u16,
+) {
+  var rng = random.new(seed)
+  notes = List.filled_by(3 + rng.below(14), _ => Note.all[rng.below(5)])
+  twice_round = (notes + notes).map(note => note.name).join(" ")
+  goes_three_ways =
+    Note.all.any(from => Note.all.count(to => twice_round.contains("{from.name} {to.name}")) >= 3)
+
+  simpler = "A simple tune is easier to follow, such as mi, sol, mi, re, do."
+  song = Song { id: "drawn", name: "Drawn", notes }
+  for (practice, text) in [
+    (none, "It's getting late. {simpler}"),
+    (some(Practice(song, :played(2))), "It's getting late. {asking_for("Drawn", 2)}"),
+    (
+      some(Practice(song, [Progress.taught, :by_heart(1)][rng.below(2)])),
+      if goes_three_ways {
+        "It's getting late, and Drawn may be too tangled. {simpler}"
+      } else {
+        "It's getting late. Keep playing Drawn."
+      },
+    ),
+  ] {
+    var night = Night(1 + rng.below(6), helpers.blank_memories, practice: practice)
+    helpers.pass_time(edit night, 1200)
+    _ = night.play(:mi)
+    expect advice(night) == text
+  }
 }

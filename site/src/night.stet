@@ -181,6 +181,16 @@ pub fn Night.tick(edit self) -> Sound? {
   claim if result is some(sound) { not sound.turn.is_rushed and @rest == 0 }
   claim if result is none and not old @is_won() { @rest == old @rest + 1 }
 
+  // They heed the due note just when the song is taught, and until they've hummed 100 notes alone.
+  claim before singing.choose_lead(_, _, _, due) {
+    due
+      == if old @practice is some(it) and it.progress is not :played(_) and old @solo < 100 {
+        some(it.song.notes[it.place])
+      } else {
+        none
+      }
+  }
+
   // Only four seconds of silence let the next note off making a step from the latest one. The
   // figure is written out, since a shorter `phrase_gap` would let them hum any note after any
   // other.

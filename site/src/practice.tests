@@ -1,5 +1,6 @@
 import random
 import ./diary { Diary }
+import ./driving { diary_struggling_with }
 import ./helpers { key_to_follow }
 import ./night { Night, Sound }
 import ./singing
@@ -75,11 +76,13 @@ type Witness {
   round: List<(Sound, Bool)> = [],
   my_rounds: Int = 0,
   has_their_round: Bool = false,
+  hummed_alone: Int = 0,
 }
 
 fn Witness.due(self) -> Note { @notes[@round.count(((_, was_due)) => was_due)] }
 
 fn Witness.hear(edit self, sound: Sound) {
+  @hummed_alone = if sound.is_played { 0 } else { @hummed_alone + 1 }
   is_due = sound.turn.note == @due() and not sound.turn.is_rushed
   if is_due or not @round.is_empty() { @round.push((sound, is_due)) }
   if @round.count(((_, was_due)) => was_due) < @notes.size { return }
@@ -105,7 +108,7 @@ fn Witness.foretell(self, night: Night) -> Note? {
 
   // With no song they already choose a surprise whenever there is one.
   takes_due = if surprises.is_empty() { hummable.has(@due()) } else { surprises.has(@due()) }
-  if @my_rounds >= 3 and takes_due { @due() } else { usual }
+  if @my_rounds >= 3 and @hummed_alone < 100 and takes_due { @due() } else { usual }
 }
 
 test "over many nights, any song's due note, singing and progress are as a witness says" (
@@ -150,5 +153,31 @@ test "over many nights, any song's due note, singing and progress are as a witne
       some(number) => Progress.by_heart(number)
       none => if kept_rounds >= 3 { :taught } else { :played(kept_rounds) }
     }
+  }
+}
+
+test "left alone for long, they sing any song as the witness says, and as with none once tired" (
+  seed: u16,
+) {
+  set_time_limit(120s)
+  var rng = random.new(seed)
+  notes = List.filled_by(10 + rng.below(7), _ => Note.all[rng.below(5)])
+  song = Song { id: "drawn", name: "Drawn", notes }
+  diary = diary_struggling_with(song)
+  my_rounds = if diary.progress(song) is :played(rounds) { rounds } else { 3 }
+  var night = diary.next_night(song: song), witness = Witness { notes, my_rounds }
+
+  // One note of mine comes before or after they tire.
+  played_at = 600 + rng.below(900)
+  while not night.is_won() and night.ticks < 2500 {
+    expect night.due_note() == witness.due()
+    if night.ticks == played_at and night.play(witness.due()) is some(made) { witness.hear(made) }
+    before = copy night
+    if night.tick() is some(hummed) {
+      expect hummed.turn.note == witness.foretell(before)
+      witness.hear(hummed)
+    }
+
+    if night.rest == 40 { witness.round = [] }
   }
 }
