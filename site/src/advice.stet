@@ -88,6 +88,10 @@ pub fn advice(night: Night) -> Text {
     return "It's getting late, and they could use your help. Play a key to take the tune back."
   }
 
+  if night.tiresome_song() is some(song) {
+    return "They've tired of {song.name}, and are singing their own way."
+  }
+
   if night.solo > 0 {
     return "They're carrying the tune. {lesson(night) else "Listen, or play a key to take it back."}"
   }
@@ -111,12 +115,19 @@ fn about_fidgeting(night: Night) -> Text? {
   "{words.are(fidgeters)} fidgeting. Play a key marked ✦ for a surprise{keys}.{warning}"
 }
 
-fn about_progress(night: Night) -> Text {
-  if night.ticks >= getting_late {
-    remedy = lesson(night) else "A simple tune is easier to follow, such as {words.suggested_tune}."
-    return "It's getting late. {remedy}"
+fn about_lateness(night: Night) -> Text {
+  simpler = "A simple tune is easier to follow, such as {words.suggested_tune}."
+  song = night.practice?.song else return "It's getting late. {simpler}"
+  if lesson(night) is some(text) { return "It's getting late. {text}" }
+  if song.is_tangled() {
+    return "It's getting late, and {song.name} may be too tangled. {simpler}"
   }
 
+  "It's getting late. Keep playing {song.name}."
+}
+
+fn about_progress(night: Night) -> Text {
+  if night.ticks >= getting_late { return about_lateness(night) }
   awake = those(night, youngster => youngster.is_awake())
   if lesson(night) is some(text) {
     return if awake.size <= 2 { "Only {words.are(awake)} still awake. {text}" } else { text }

@@ -364,8 +364,8 @@ test "the advice says that they've tired of the song, until it asks for help" {
   set_time_limit(120s)
   tab = listen_to_au_clair()
 
-  // Their hundredth note begins at 1:31.1.
-  for (time, text) in [(91s, carrying), (100ms, tired), (18900ms, tired), (15s, needing_help)] {
+  // Their hundredth note begins at 1:44.6.
+  for (time, text) in [(104500ms, carrying), (100ms, tired), (5400ms, tired), (15s, needing_help)] {
     wait(time)
     expect tab.texts(said) == [text]
   }

@@ -7,6 +7,7 @@ import ./promises {
   practiced_fairly, slept_fairly, soothed_fairly,
 }
 import ./singing
+import ./song { Song }
 import ./tune { Note, Step, Turn }
 import ./youngster { Youngster, beat }
 
@@ -23,6 +24,9 @@ pub const phrase_gap = 4 * ticks_a_second
 
 // The litter waits this long for the player's next note before it carries on alone.
 const polite_wait = 2 * ticks_a_second
+
+// The litter tires of a taught song once it has hummed this many notes with none from the player.
+const tiring_solo = 100
 
 pub type NightNumber = Int where it >= 1
 
@@ -243,10 +247,16 @@ fn Night.let_time_pass(edit self, is_silent: Bool) {
 
 pub fn Night.is_out_of_breath(self) -> Bool { breath(@number) is some(most) and @solo >= most }
 
-// The litter only heeds the due note once the song is taught.
+// Tonight's song, if the litter has tired of it.
+pub fn Night.tiresome_song(self) -> read Song? {
+  practice = try @practice
+  if practice.progress.is_taught() and @solo >= tiring_solo { practice.song } else { none }
+}
+
+// The litter only heeds the due note once the song is taught, and until it tires of it.
 fn Night.taught_note(self) -> Note? {
   practice = try @practice
-  if practice.progress.is_taught() { practice.due() } else { none }
+  if practice.progress.is_taught() and @tiresome_song() is none { practice.due() } else { none }
 }
 
 fn Night.carry_on(edit self) -> Sound? {

@@ -4,7 +4,7 @@ import ./helpers {
   dusk_of, first_night, lullaby, night_after, pass_time, play_slowly, play_to_the_end,
 }
 import ./night { Night, Sound }
-import ./song { first_songs }
+import ./song { Song, first_songs }
 
 // What the litter hums in the next few minutes, with no help.
 fn listen(edit night: Night, ticks: Int = 1800) -> List<Sound> {
@@ -189,4 +189,21 @@ test "they're asleep before they can tire of any of the first three songs" {
   (place, ticks, notes) = each((0, 443, 47), (1, 479, 51), (2, 443, 47))
   var night = diary_following(5, song: first_songs[place]).next_night(song: first_songs[place])
   expect listen(edit night).size == notes and night.is_won() and night.ticks == ticks
+}
+
+test "as README.md says, few hands-off nights are unfinished after ten minutes" {
+  set_time_limit(120s)
+  var rng = random.new(1), with_song = 0, without = 0
+  for _ in 0..2000 {
+    notes = List.filled_by(3 + rng.below(14), _ => Note.all[rng.below(5)])
+    song = Song { id: "drawn", name: "Drawn", notes }
+    diary = diary_struggling_with(song)
+    var night = diary.next_night(song: song), plain = diary.next_night()
+    pass_time(edit night, 6000)
+    pass_time(edit plain, 6000)
+    if not night.is_won() { with_song += 1 }
+    if not plain.is_won() { without += 1 }
+  }
+
+  expect (with_song, without) == (37, 29)
 }
