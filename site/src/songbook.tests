@@ -175,3 +175,46 @@ test "How to play explains songs" {
     it => tab.has_text(css(".help"), it)
   )
 }
+
+const ways_to_close = ["beside", "escape", "Close"]
+
+fn close_book(tab: BrowserTab, way: Str) {
+  match way {
+    "beside" => {
+      tab.point_at(css("dialog"), -20.0, 100.0)
+      tab.pointer_down()
+      tab.pointer_up()
+    }
+    "escape" => tab.press("escape")
+    else => tab.click(way)
+  }
+
+  expect tab.count(css("dialog")) == 0
+}
+
+fn draft_in(tab: BrowserTab) -> (Text, Text) {
+  (tab.texts(css(".draft li")).join(" "), tab.value("Name"))
+}
+
+test "a half-written song is kept however the book closes, until it's saved or I reload" {
+  set_time_limit(60s)
+  tab = open_book()
+  for note in ["la", "sol", "mi"] { tab.click("Add {note}") }
+  tab.type("Name", "Dad")
+  for way in ways_to_close {
+    close_book(tab, way)
+    tab.click("Songbook")
+    expect draft_in(tab) == ("la sol mi", "Dad")
+  }
+
+  if each(false, true) {
+    tab.click("Save song")
+    expect draft_in(tab) == ("", "")
+    tab.click("Close")
+  } else {
+    tab.reload()
+  }
+
+  tab.click("Songbook")
+  expect draft_in(tab) == ("", "")
+}
