@@ -1,6 +1,10 @@
+import json
+import random
 import test_tabs { BrowserTab, css, open_blank_tab, open_tab, role, wait }
-import ./driving { SilentSpeaker, chimes, type_tune, write_song }
+import ./book { Book }
+import ./driving { SilentSpeaker, chimes, diary_before, open_night, type_tune, write_song }
 import ./speaker { Speaker }
+import ./tune { Note }
 import ./words
 
 with test_tabs, Speaker = SilentSpeaker {}
@@ -217,4 +221,38 @@ test "a half-written song is kept however the book closes, until it's saved or I
 
   tab.click("Songbook")
   expect draft_in(tab) == ("", "")
+}
+
+test "nothing but the form's own controls changes a half-written song" {
+  set_time_limit(120s)
+  var rng = random.new(each(1, 2, 3)), notes = List<Text>(), name = ""
+  tab = open_night(5)
+  tab.click("Songbook")
+  for step in 0..14 {
+    note = Note.all[rng.below(5)].name
+    tab.click("Add {note}")
+    notes.push(note)
+    match rng.below(3) {
+      0 => {
+        name = "Draft {step}"
+        tab.type("Name", name)
+      }
+      1 => {
+        tab.click("Undo")
+        _ = notes.pop()
+      }
+      else => tab.click("Listen to Little Lamb")
+    }
+
+    close_book(tab, ["escape", "Close"][rng.below(2)])
+    match rng.below(4) {
+      0 => type_tune(tab, "df")
+      1 => for button in ["How to play", "Close"] { tab.click(button) }
+      2 => tab.store(:local, "diary", json.encode(diary_before(2 + step % 3)))
+      else => tab.store(:local, "songbook", json.encode(Book()))
+    }
+
+    tab.click("Songbook")
+    expect draft_in(tab) == (notes.join(" "), name)
+  }
 }
