@@ -8,9 +8,11 @@ import ./stave { Stave }
 import ./tune { Note }
 import ./words
 
+// The song that's being written is kept outside the form, to outlast the book's closing.
+var name = ""
+var notes: List<Note> = []
+
 pub view Composer() {
-  var name = ""
-  var notes: List<Note> = []
   var refusal: Refusal? = none
   var saved_name: Text? = none
 
