@@ -20,17 +20,28 @@ function look() {
     return Array.from({ length: data.length / 4 }, (_, at) => luminance(data.subarray(at * 4)))
   }
 
-  const iconOf = label => [...document.querySelectorAll("button")]
-    .find(button => button.ariaLabel === label).querySelector("svg")
+  // Those in the open dialog, if there is one.
+  const buttons = () =>
+    [...(document.querySelector("dialog") ?? document).querySelectorAll("button")]
+  const labelOf = button => button.ariaLabel ?? button.textContent
+  const buttonNamed = label => buttons().find(button => labelOf(button) === label)
 
   globalThis.recorder = {
     async untilDrawn() {
       while (!document.querySelector(".keys")) await new Promise(resolve => setTimeout(resolve, 20))
     },
 
+    async click(label) {
+      buttonNamed(label).click()
+      await new Promise(requestAnimationFrame)
+    },
+
+    buttonsWithIcons: () => buttons().filter(button => button.querySelector("svg")).map(labelOf),
+
     // Gives the place of this button's icon, having shown or hidden it.
     showIcon(label, isShown) {
-      const icon = iconOf(label)
+      const icon = buttonNamed(label).querySelector("svg")
+      icon.scrollIntoView({ block: "nearest" })
       icon.style.visibility = isShown ? "" : "hidden"
       const { x, y, width, height } = icon.getBoundingClientRect()
       return { x, y, width, height }
@@ -75,4 +86,21 @@ for (const theme of ["light", "dark"]) {
     withTheme(theme, [1280, 720], async (_, assertPlain) => {
       for (const label of ["How to play", "Songbook", "Diary", "Mute"]) await assertPlain(label)
     }))
+
+  for (const size of [[320, 454], [568, 320], [1920, 1080]]) {
+    test(`every icon is plain to see at ${size.join(" by ")}, in a ${theme} theme`, () =>
+      withTheme(theme, size, async (page, assertPlain, send) => {
+        for (const pressed of ["Mute", "Songbook", "Add la", "Close", "Diary", "Close", "Mute"]) {
+          await page.click(pressed)
+          for (const label of await page.buttonsWithIcons()) {
+            // Undo is dimmed while there's nothing to undo.
+            if (label === "Undo" && pressed === "Songbook") continue
+            await assertPlain(label)
+            const { x, y } = await page.showIcon(label, true)
+            await send("Input.dispatchMouseEvent", { type: "mouseMoved", x, y })
+            await assertPlain(label)
+          }
+        }
+      }))
+  }
 }
