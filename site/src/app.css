@@ -29,3 +29,6 @@ main { display: grid; grid-template: 1fr auto / minmax(0, 1fr); gap: 0.5rem; pad
 
 /* Here the nests are already as small as they can be, so the song takes the garland's place. */
 @media (max-width: 700px) and (max-height: 760px) { .has-song { --garland-display: none; --song-room: 0rem } }
+
+/* A high-contrast theme colors the icons but not the sky, so they need a ground of their own. */
+@media (forced-colors: active) { .tools button { background: ButtonFace; color: ButtonText } }
