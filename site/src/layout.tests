@@ -1,8 +1,10 @@
 // What's in view on a small screen.
-import test_tabs { BrowserTab, css }
+import test_tabs { BrowserTab, css, wait }
 import ./diary { Diary }
-import ./driving { SilentSpeaker, choose, diary_following, open_after, open_with_song, type_tune }
-import ./helpers
+import ./driving {
+  SilentSpeaker, choose, diary_following, listen_until_won, open_after, open_with_song, type_tune,
+}
+import ./helpers { lullaby }
 import ./song { Song }
 import ./speaker { Speaker }
 import ./tune { Note }
@@ -39,7 +41,7 @@ test "on a small phone, all five keys are in view throughout night 1" {
   tab.resize(size.0, size.1)
   var at = 0
   for _ in 0..120 {
-    next = tab.texts(css(".key:has(.due) .syllable")).first() else helpers.lullaby[at % 5].name
+    next = tab.texts(css(".key:has(.due) .syllable")).first() else lullaby[at % 5].name
     starred = tab.texts(css(".key:has(.spark) .syllable"))
     name = if starred.is_empty() or starred.has(next) { next } else { starred[0] }
     if name == next { at += 1 }
@@ -58,4 +60,60 @@ test "on a small phone, six dots leave a key's name clear" {
   expect tab.count(css(".note-re .dot")) == 6 and tab.count(css(".note-sol .dot")) == 6
   expect_apart(tab, ".dot, .syllable")
   expect_in_view(tab, size, ".key")
+}
+
+// The moments of a night that need the most room, each with the longest song and the widest name.
+type Crowding = marks | warning | late_advice | goodnight
+
+fn open_crowded(crowding: Crowding) -> BrowserTab {
+  notes = lullaby + lullaby + [:mi, :sol, :sol, :mi, :mi, :sol]
+  song = Song { id: "wide", name: "W".repeat(24), notes }
+  diary = if crowding is :marks | :goodnight { diary_following(5, song: song) } else { Diary() }
+  tab = open_with_song(diary, song)
+  match crowding {
+    :marks => {
+      tab.press("d")
+      expect tab.count(css(".key:has(.due) .dot")) >= 4
+    }
+    :warning => {
+      type_tune(tab, "gfdsa".repeat(10))
+      expect tab.has_text(css(".bedside"), "might be woken")
+    }
+    :late_advice => {
+      type_tune(tab, "dfdsadfdsadffddf".repeat(3))
+      wait(125s)
+      tab.press("d")
+      expect tab.has_text(css(".bedside"), "too tangled")
+    }
+    :goodnight => {
+      listen_until_won(tab)
+      expect tab.has_text(css(".bedside"), "by heart")
+    }
+  }
+
+  tab
+}
+
+const names_and_marks = ".syllable, .key kbd, .dot, .spark, .due, .songline b, .songline li"
+const litter_and_words = ".nest, .bed h2, .meter, .mood, .bedside p, .bedside button"
+
+test "on any screen, a crowded night is all in view, and nothing covers anything else" {
+  set_time_limit(180s)
+  tab = open_crowded(each(Crowding.marks, :warning, :late_advice, :goodnight))
+
+  // The sizes are on both sides of each place where the styles change.
+  var sizes: List<(Int, Int)> = [(568, 320), (667, 375), (701, 320), (800, 370), (1280, 720)]
+  for width in [320, 360, 501, 700] {
+    for height in [454, 560, 561, 640, 761] { sizes.push((width, height)) }
+  }
+
+  for size in sizes {
+    tab.resize(size.0, size.1)
+    parts = "{names_and_marks}, {litter_and_words}, .tally, .tools button"
+    expect_in_view(tab, size, "{parts}, .key")
+    expect_apart(tab, parts)
+    expect not tab.overflows_horizontally(css("html, .songline li, .bed h2, .mood"))
+    expect tab.bounding_boxes(css(".portrait")).all(box => min(box.width, box.height) >= 30.0)
+    expect tab.bounding_boxes(css(".portrait, .meter, .tools button")).size == 16
+  }
 }
