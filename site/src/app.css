@@ -14,6 +14,15 @@ main { display: grid; grid-template: 1fr auto / minmax(0, 1fr); gap: 0.5rem; pad
 .tools { display: flex; gap: 0.15rem }
 .tools button { color: var(--cream) }
 
+/* A small screen doesn't scroll. The nests take whatever height the rest leaves them. */
+@media (max-width: 700px), (max-height: 560px) {
+  .page { height: max(100dvh, 20rem); grid-template-rows: auto minmax(0, 1fr) }
+  main { grid-template-rows: minmax(0, 1fr) auto }
+  .burrow { display: flex; flex-direction: column; justify-content: space-evenly }
+}
+
+@media (max-width: 700px) and (orientation: portrait) { .page { height: max(100dvh, 28rem) } }
+
 @media (max-width: 700px) {
   header { height: clamp(4.5rem, 11dvh, 7rem) }
   .tally { font-size: 0.85rem }
@@ -25,10 +34,24 @@ main { display: grid; grid-template: 1fr auto / minmax(0, 1fr); gap: 0.5rem; pad
   hgroup { display: flex; align-items: baseline; gap: 1rem }
   .has-song { --song-room: 1.4rem }
   main { padding-bottom: 0.6rem; gap: 0.2rem }
+  .burrow { padding-block: 0.3rem 0 }
+}
+
+@media (max-width: 700px) and (max-height: 560px), (max-height: 400px) {
+  header { height: 2.8rem; padding-block: 0; align-items: center }
+  .burrow { padding: 0.2rem 0.6rem 0 }
+}
+
+/* With no room for it beside the buttons, the title is left to screen readers. */
+@media (max-width: 359px), (max-width: 560px) and (max-height: 600px) {
+  header { height: 2.8rem; padding: 0 0.5rem; align-items: center; gap: 0 }
+  .tally { font-size: 0.8rem }
+  h1 { position: absolute; clip-path: inset(50%) }
 }
 
 /* Here the nests are already as small as they can be, so the song takes the garland's place. */
 @media (max-width: 700px) and (max-height: 760px) { .has-song { --garland-display: none; --song-room: 0rem } }
+@media (max-width: 700px) and (max-height: 639px) { main { --garland-display: none } }
 
 /* A high-contrast theme colors the icons but not the sky, so they need a ground of their own. */
 @media (forced-colors: active) { .tools button { background: ButtonFace; color: ButtonText } }

@@ -112,19 +112,20 @@ pub fn diary_struggling_with(song: Song) -> Diary {
 
 pub fn open_night(number: Int) -> BrowserTab { open_after(diary_before(number)) }
 
-pub fn open_after(diary: Diary) -> BrowserTab {
+pub fn open_after(diary: Diary, has_touch: Bool = false) -> BrowserTab {
   tab = open_blank_tab()
+  if has_touch { tab.add_touch_screen() }
   tab.store(:local, "diary", json.encode(diary))
   tab.visit("/")
   tab
 }
 
 // The same, with a song of one's own in the book, and chosen.
-pub fn open_with_song(diary: Diary, song: Song) -> BrowserTab {
+pub fn open_with_song(diary: Diary, song: Song, has_touch: Bool = false) -> BrowserTab {
   var book = Book()
   book.add(song.id, song.name, song.notes)
   book.choose(song.id)
-  tab = open_after(diary)
+  tab = open_after(diary, has_touch: has_touch)
   tab.store(:local, "songbook", json.encode(book))
   tab
 }

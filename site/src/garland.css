@@ -3,7 +3,8 @@
   --gap: calc(var(--bead) * 0.52);
   position: relative;
   display: var(--garland-display, block);
-  justify-self: center;
+  flex: none;
+  margin-inline: auto;
   width: min(100%, 56rem);
   height: calc(var(--bead) * 2 + var(--gap) * 4);
   overflow: hidden;

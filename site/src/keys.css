@@ -1,7 +1,9 @@
 .keys { display: flex; justify-content: center; align-items: center; gap: clamp(0.35rem, 1.2vw, 0.9rem) }
 
-/* The keys get shorter as they get higher, like a xylophone's bars. */
+/* The keys get shorter as they get higher, like a xylophone's bars, but keep room for two rows of marks. */
 .key {
+  --mark: 1.4rem;
+  --marks-top: 0.55rem;
   position: relative;
   display: flex;
   flex: 0 1 6.4rem;
@@ -10,8 +12,8 @@
   align-items: center;
   gap: 0.15rem;
   min-width: 0;
-  height: calc(clamp(6rem, 16dvh, 8.5rem) - var(--pitch) * 0.3rem);
-  padding: 0.5rem 0.2rem;
+  min-height: calc(clamp(6rem, 16dvh, 8.5rem) - var(--pitch) * 0.3rem);
+  padding: calc(var(--marks-top) + var(--mark) * 2 + 3px) 0.2rem 0.5rem;
   border-radius: 1.5rem;
   background: linear-gradient(var(--note), color-mix(in srgb, var(--note) 76%, #5a3320));
   box-shadow: 0 5px 0 color-mix(in srgb, var(--note) 38%, #1e1416), inset 0 2px 0 #fff6;
@@ -28,8 +30,8 @@
 .syllable { font: 700 1.5rem/1 var(--font-heading) }
 kbd { padding: 0 0.45em; border: 0; background: #0002; box-shadow: none; color: inherit; font-size: 0.75rem }
 
-.hints { position: absolute; inset: 0.55rem 0.3rem auto; display: flex; flex-wrap: wrap; justify-content: center; gap: 2px; max-width: 4.6rem; margin: auto }
-.dot, .spark { width: 1.4rem; height: 1.4rem; border-radius: 50%; background: #2a1a1c; font: 700 0.75rem/1.4rem var(--font-sans); text-align: center }
+.hints { position: absolute; inset: var(--marks-top) 0 auto; display: flex; flex-wrap: wrap; justify-content: center; gap: 2px; max-width: 4.6rem; margin: auto }
+.dot, .spark { width: var(--mark); height: var(--mark); border-radius: 50%; background: #2a1a1c; font: 700 0.75rem/var(--mark) var(--font-sans); text-align: center }
 .dot { color: color-mix(in srgb, var(--quilt) 55%, #fff) }
 .spark { color: var(--lamp); font-size: 1rem; box-shadow: 0 0 0 2px #fff9 }
 
@@ -50,16 +52,21 @@ kbd { padding: 0 0.45em; border: 0; background: #0002; box-shadow: none; color: 
 @keyframes ring { from { opacity: 1 } }
 
 @media (max-width: 700px), (max-height: 700px) {
-  .dot, .spark { width: 1.05rem; height: 1.05rem; font-size: 0.65rem; line-height: 1.05rem }
-  .hints { max-width: 3.5rem; top: 0.4rem }
+  .key { --mark: min(1.05rem, 5vw); --marks-top: 0.4rem }
+  .dot, .spark { font-size: 0.65rem }
+  .hints { max-width: 3.5rem }
   .syllable { font-size: 1.2rem }
 }
 
-@media (max-width: 700px) { .key { height: calc(clamp(5.5rem, 13dvh, 7rem) - var(--pitch) * 0.2rem); border-radius: 1.1rem } }
+@media (max-width: 700px) { .key { min-height: calc(clamp(5.5rem, 13dvh, 7rem) - var(--pitch) * 0.2rem); border-radius: 1.1rem } }
 
 @media (max-height: 560px) {
-  .key { height: 4rem; border-radius: 1rem; padding-bottom: 0.25rem; flex-direction: row; align-items: flex-end; justify-content: center }
-  .hints { max-width: 5rem; top: 0.2rem }
+  .key { --marks-top: 0.2rem; min-height: 4rem; border-radius: 1rem; padding-bottom: 0.25rem; flex-direction: row; align-items: flex-end; justify-content: center }
+  .hints { max-width: 5rem }
+}
+
+@media (max-width: 700px), (max-height: 560px) {
+  .due { right: -0.25rem; bottom: -0.5rem; width: 1.1rem; font-size: 0.8rem; line-height: 1.1rem }
 }
 
 @media (hover: none), (max-width: 500px) { kbd { display: none } }

@@ -34,19 +34,25 @@ fn expect_apart(tab: BrowserTab, parts: Str) {
 }
 
 test "on a small phone, all five keys are in view throughout night 1" {
-  set_time_limit(180s)
-  size = small_phones[each(0..4)]
+  set_time_limit(5m)
   tab = open_with_song(Diary(), sixteen_notes)
   choose(tab, each("No song", "Little Lamb", sixteen_notes.name))
-  tab.resize(size.0, size.1)
-  var at = 0
+  var at = 0, seen = Set<Text>()
   for _ in 0..120 {
     next = tab.texts(css(".key:has(.due) .syllable")).first() else lullaby[at % 5].name
     starred = tab.texts(css(".key:has(.spark) .syllable"))
     name = if starred.is_empty() or starred.has(next) { next } else { starred[0] }
     if name == next { at += 1 }
     type_tune(tab, "{Int(Note.from_name(name) else panic("{name} isn't a note")) + 1}")
-    expect_in_view(tab, size, ".key")
+
+    // Each piece of advice is seen at every size, and each other note at the smallest.
+    advice = tab.texts(css(".bedside")).join("")
+    for size in if seen.has(advice) { small_phones[..1] } else { small_phones[..] } {
+      tab.resize(size.0, size.1)
+      expect_in_view(tab, size, ".key")
+    }
+
+    seen.add(advice)
     if tab.is_disabled("do") { return }
   }
 }
@@ -65,11 +71,11 @@ test "on a small phone, six dots leave a key's name clear" {
 // The moments of a night that need the most room, each with the longest song and the widest name.
 type Crowding = marks | warning | late_advice | goodnight
 
-fn open_crowded(crowding: Crowding) -> BrowserTab {
+fn open_crowded(crowding: Crowding, has_touch: Bool) -> BrowserTab {
   notes = lullaby + lullaby + [:mi, :sol, :sol, :mi, :mi, :sol]
   song = Song { id: "wide", name: "W".repeat(24), notes }
   diary = if crowding is :marks | :goodnight { diary_following(5, song: song) } else { Diary() }
-  tab = open_with_song(diary, song)
+  tab = open_with_song(diary, song, has_touch: has_touch)
   match crowding {
     :marks => {
       tab.press("d")
@@ -98,13 +104,25 @@ const names_and_marks = ".syllable, .key kbd, .dot, .spark, .due, .songline b, .
 const litter_and_words = ".nest, .bed h2, .meter, .mood, .bedside p, .bedside button"
 
 test "on any screen, a crowded night is all in view, and nothing covers anything else" {
-  set_time_limit(180s)
-  tab = open_crowded(each(Crowding.marks, :warning, :late_advice, :goodnight))
+  set_time_limit(5m)
+
+  // A touch screen has larger buttons, and no letters on its keys.
+  (crowding, has_touch) = each(
+    (Crowding.marks, false),
+    (Crowding.marks, true),
+    (Crowding.warning, true),
+    (Crowding.late_advice, false),
+    (Crowding.goodnight, true),
+  )
+
+  tab = open_crowded(crowding, has_touch)
 
   // The sizes are on both sides of each place where the styles change.
-  var sizes: List<(Int, Int)> = [(568, 320), (667, 375), (701, 320), (800, 370), (1280, 720)]
+  var sizes: List<(Int, Int)> = [
+    (568, 320), (667, 375), (701, 320), (701, 401), (800, 370), (1280, 720),
+  ]
   for width in [320, 360, 501, 700] {
-    for height in [454, 560, 561, 640, 761] { sizes.push((width, height)) }
+    for height in [454, 560, 561, 601, 640, 761] { sizes.push((width, height)) }
   }
 
   for size in sizes {
@@ -112,6 +130,7 @@ test "on any screen, a crowded night is all in view, and nothing covers anything
     parts = "{names_and_marks}, {litter_and_words}, .tally, .tools button"
     expect_in_view(tab, size, "{parts}, .key")
     expect_apart(tab, parts)
+    expect_apart(tab, ".murmur, .mood, .bed h2, .tally, .tools button")
     expect not tab.overflows_horizontally(css("html, .songline li, .bed h2, .mood"))
     expect tab.bounding_boxes(css(".portrait")).all(box => min(box.width, box.height) >= 30.0)
     expect tab.bounding_boxes(css(".portrait, .meter, .tools button")).size == 16

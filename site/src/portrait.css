@@ -1,4 +1,4 @@
-.portrait { display: block; width: 100%; overflow: visible; stroke-linecap: round; stroke-linejoin: round }
+.portrait { display: block; width: 100%; max-height: 100%; overflow: visible; stroke-linecap: round; stroke-linejoin: round }
 
 .fur { fill: var(--fur) }
 .pale, .paw { fill: var(--belly) }

@@ -17,3 +17,6 @@
   .root { stroke-width: 2; opacity: 0.6 }
   .root.thick { stroke-width: 3.5 }
 }
+
+/* Here the moon would be behind the words or the buttons. */
+@media (max-width: 379px), (max-width: 700px) and (max-height: 600px) { .moon { display: none } }
