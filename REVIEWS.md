@@ -1,5 +1,8 @@
 # Reviews
 
+The owner has since settled all of these. The bug is fixed, and so are the tangled song, the
+half-written song, the keys on small screens and the light theme. The rest stay as they are.
+
 ## 2027-01-09, at a9caa26
 
 **No bug found.** The gaps below are for the owner to decide.

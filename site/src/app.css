@@ -49,7 +49,7 @@ main { display: grid; grid-template: 1fr auto / minmax(0, 1fr); gap: 0.5rem; pad
   h1 { position: absolute; clip-path: inset(50%) }
 }
 
-/* Here the nests are already as small as they can be, so the song takes the garland's place. */
+/* Here the garland gives way to a song, or on the shortest screens to the nests. */
 @media (max-width: 700px) and (max-height: 760px) { .has-song { --garland-display: none; --song-room: 0rem } }
 @media (max-width: 700px) and (max-height: 639px) { main { --garland-display: none } }
 

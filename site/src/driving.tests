@@ -4,7 +4,9 @@ import test_tabs { BrowserTab, becomes_true, css, open_blank_tab, role, wait }
 import ./book { Book }
 import ./cast { Who }
 import ./diary { Diary }
-import ./helpers { follow_to_the_end, key_for, key_to_follow, lullaby, pass_time, play_slowly, play_to_the_end }
+import ./helpers {
+  follow_to_the_end, key_for, key_to_follow, lullaby, pass_time, play_slowly, play_to_the_end,
+}
 import ./metronome { PageTime }
 import ./song { Song, first_songs }
 import ./speaker { Speaker }

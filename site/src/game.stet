@@ -152,6 +152,7 @@ task keep_time {
   }
 }
 
+// The time up to the wait still counts.
 task stop_clock {
   run while @is_waiting
 
@@ -159,9 +160,11 @@ task stop_clock {
   @clock = none
 }
 
+// The winning tick may be a timer's, or one that a key or a dialog caught up with.
 task save_win {
   run while @tonight.is_won()
 
+  // The claim in app.stet can't see a task's condition.
   if @tonight.is_won() { shelf.record(@tonight) }
 }
 

@@ -13,7 +13,10 @@ pub data Song is Json { key id: Text, name: Text, notes: Melody }
 // Whether some note leads to three or more different notes, as the song goes round and round.
 pub fn Song.is_tangled(self) -> Bool {
   var sequels = [[false; 5]; 5]
-  for place, note in @notes { sequels[Int(note)][Int(@notes[(place + 1) % @notes.size])] = true }
+  for place, note in @notes {
+    sequels[Int(note)][Int(@notes[(place + 1) % @notes.size])] = true
+  }
+
   sequels.any(row => row.count(is_taken => is_taken) >= 3)
 }
 
