@@ -1,8 +1,9 @@
 import random
 import test_tabs { BrowserTab, css, open_tab, wait }
+import ./diaries { au_clair, diary_following, diary_struggling_with }
 import ./driving {
-  SilentSpeaker, au_clair, choose, diary_following, diary_struggling_with, listen_until_won,
-  open_after, open_night, open_with_song, type_tune, write_song,
+  SilentSpeaker, choose, listen_until_won, open_after, open_night, open_with_song, type_tune,
+  write_song,
 }
 import ./helpers
 import ./practice { Practice, Progress }

@@ -1,4 +1,4 @@
-import ./driving { diary_by_heart, diary_following, diary_that_moss_slept_through }
+import ./diaries { diary_by_heart, diary_following, diary_that_moss_slept_through }
 import ./helpers { blank_memories, lullaby, play_slowly }
 import ./song { first_songs }
 

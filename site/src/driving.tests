@@ -3,12 +3,11 @@ import json
 import test_tabs { BrowserTab, becomes_true, css, open_blank_tab, role, wait }
 import ./book { Book }
 import ./cast { Who }
+import ./diaries { diary_before }
 import ./diary { Diary }
-import ./helpers {
-  follow_to_the_end, key_for, key_to_follow, lullaby, pass_time, play_slowly, play_to_the_end,
-}
+import ./helpers { minding_stars }
 import ./metronome { PageTime }
-import ./song { Song, first_songs }
+import ./song { Song }
 import ./speaker { Speaker }
 import ./tune { Note }
 
@@ -44,82 +43,19 @@ pub fn meters(tab: BrowserTab) -> List<Text> {
   )
 }
 
-// The diary at dusk, with every earlier night already won.
-pub fn diary_before(number: Int, tune: [Note] = lullaby) -> Diary {
-  var diary = Diary()
-  for _ in 1..number {
-    var night = diary.next_night()
-    play_to_the_end(edit night, tune)
-    diary.record(night)
-  }
-
-  diary
-}
-
-// The same, when each of those nights was won by following a song.
-pub fn diary_following(number: Int, song: Song = first_songs[0]) -> Diary {
-  var diary = Diary()
-  for _ in 1..number {
-    var night = diary.next_night(song: song)
-    follow_to_the_end(edit night)
-    diary.record(night)
-  }
-
-  diary
-}
-
-// Night 6's dusk, after they've sung Little Burrow by themselves on the fifth.
-pub fn diary_by_heart() -> Diary {
-  var diary = diary_following(5), night = diary.next_night(song: first_songs[0])
-  pass_time(edit night, 1200)
-  diary.record(night)
-  expect diary.progress(first_songs[0]) == :by_heart(5)
-  diary
-}
-
-// Night 7's dusk, with Over the Hill by heart too, though Moss slept through its sol, la, sol.
-pub fn diary_that_moss_slept_through() -> Diary {
-  var diary = diary_by_heart(), night = diary.next_night(song: first_songs[1])
-  for _ in 0..7 { play_slowly(edit night, [:mi, :sol]) }
-  for _ in 0..3 { play_slowly(edit night, first_songs[1].notes) }
-  pass_time(edit night, 1200)
-  diary.record(night)
-  expect diary.progress(first_songs[1]) == :by_heart(6)
-  diary
-}
-
-pub const au_clair = Song {
-  id: "au-clair",
-  name: "Au clair de la lune",
-  notes: [:do, :do, :do, :re, :mi, :re, :do, :mi, :re, :re, :do],
-}
-
-// Night 5's dusk, when each night has had two minutes of the song, and then the suggested tune.
-pub fn diary_struggling_with(song: Song) -> Diary {
-  var diary = Diary()
-  for _ in 1..5 {
-    var night = diary.next_night(song: song), at = 0
-    while not night.is_won() {
-      expect night.ticks < 9000
-      note = if night.ticks < 1200 { key_to_follow(night) } else { key_for(lullaby[at % 5], night) }
-      if night.ticks >= 1200 and note == lullaby[at % 5] { at += 1 }
-      play_slowly(edit night, [note])
-    }
-
-    diary.record(night)
-  }
-
-  diary
+// Opens the page in a browser whose storage has this text under this key.
+pub fn open_with_saved(key: Str, text: Str, has_touch: Bool = false) -> BrowserTab {
+  tab = open_blank_tab()
+  if has_touch { tab.add_touch_screen() }
+  tab.store(:local, key, text)
+  tab.visit("/")
+  tab
 }
 
 pub fn open_night(number: Int) -> BrowserTab { open_after(diary_before(number)) }
 
 pub fn open_after(diary: Diary, has_touch: Bool = false) -> BrowserTab {
-  tab = open_blank_tab()
-  if has_touch { tab.add_touch_screen() }
-  tab.store(:local, "diary", json.encode(diary))
-  tab.visit("/")
-  tab
+  open_with_saved("diary", json.encode(diary), has_touch: has_touch)
 }
 
 // The same, with a song of one's own in the book, and chosen.
@@ -168,15 +104,27 @@ pub fn progress_in(tab: BrowserTab) -> List<Text> {
   labels
 }
 
-// Plays the due key, unless only other keys have a star, and then the lowest of those.
+// The keys that show this mark, from low to high.
+fn keys_marked(tab: BrowserTab, mark: Str) -> List<Note> {
+  names = tab.texts(css(".key:has({mark}) .syllable"))
+  names.map(name => Note.from_name(name) else panic("{name} isn't a note"))
+}
+
+pub fn due_key(tab: BrowserTab) -> Note? {
+  [due] = keys_marked(tab, ".due") else return none
+  due
+}
+
+// Plays one note of a tune, going by the stars that the page shows, and returns the note.
+pub fn follow_one(tab: BrowserTab, next: Note) -> Note {
+  note = minding_stars(next, keys_marked(tab, ".spark"))
+  type_tune(tab, "{Int(note) + 1}")
+  note
+}
+
+// Follows tonight's song for this many notes, or until the night is won.
 pub fn follow(tab: BrowserTab, notes: Int) {
-  for _ in 0..notes {
-    [due] = tab.texts(css(".key:has(.due) .syllable")) else break
-    starred = tab.texts(css(".key:has(.spark) .syllable"))
-    name = if starred.is_empty() or starred.has(due) { due } else { starred[0] }
-    note = Note.from_name(name) else panic("{name} isn't a note")
-    type_tune(tab, "{Int(note) + 1}")
-  }
+  for _ in 0..notes { _ = follow_one(tab, due_key(tab) else break) }
 }
 
 pub fn follow_until_won(tab: BrowserTab) {

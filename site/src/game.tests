@@ -1,9 +1,10 @@
 import json
 import random
-import test_tabs { BrowserTab, becomes_true, css, open_blank_tab, open_tab, role, wait }
+import test_tabs { BrowserTab, becomes_true, css, open_tab, role, wait }
 import ./advice { advice }
+import ./diaries { diary_before }
 import ./driving {
-  SilentSpeaker, chimes, diary_before, meters, open_night, type_tune, play_until_won,
+  SilentSpeaker, chimes, meters, open_night, open_with_saved, play_until_won, type_tune,
 }
 import ./helpers
 import ./words
@@ -91,9 +92,7 @@ test "two tabs that play the same night win it only once" {
 }
 
 test "a diary that can't be read gives a new litter" {
-  tab = open_blank_tab()
-  tab.store(:local, "diary", each("\{", `{"nights":[],"memories":[]}`))
-  tab.visit("/")
+  tab = open_with_saved("diary", each("\{", `{"nights":[],"memories":[]}`))
   expect tab.texts(css(".tally")) == ["Night 1 · 0 of 6 asleep"]
 }
 

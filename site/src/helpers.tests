@@ -1,4 +1,4 @@
-// A simulated player, for the tests of whole nights.
+// A simulated player, who plays whole nights on the rules alone. For the page, see driving.tests.
 import ./advice { has_star }
 import ./memory { Memory }
 import ./night { Night }
@@ -28,7 +28,8 @@ pub fn surprise_for(night: Night) -> Note? {
   Note.all.min_by(to => fidgeter.memory.strength(Step { from, to }))
 }
 
-// Plays as the page advises, for up to five minutes: the tune, with a surprise when one is needed.
+// Plays the tune for up to five minutes. It doesn't go by the keys' marks: when someone fidgets, it
+// looks in that youngster's memory for a surprise, and takes up the tune from there.
 pub fn play_to_the_end(edit night: Night, tune: [Note]) {
   var at = 0
   while not night.is_won() and night.ticks < 3000 {
@@ -42,13 +43,14 @@ pub fn play_to_the_end(edit night: Night, tune: [Note]) {
   }
 }
 
-// The tune's next key, unless only other keys have a star, and then the lowest of those.
+// To follow a tune is to play its next key, unless only other keys have a star, and then the lowest
+// of those. `starred` runs from low to high.
+pub fn minding_stars(next: Note, starred: [Note]) -> Note {
+  if starred.has(next) { next } else { starred.first() else next }
+}
+
 pub fn key_for(next: Note, night: Night) -> Note {
-  if has_star(next, night) {
-    next
-  } else {
-    Note.all.first_where(note => has_star(note, night)) else next
-  }
+  minding_stars(next, Note.all.filter(note => has_star(note, night)))
 }
 
 pub fn key_to_follow(night: Night) -> Note {

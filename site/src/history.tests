@@ -1,6 +1,6 @@
 import json
-import test_tabs { css, open_blank_tab, open_tab }
-import ./driving { SilentSpeaker, open_night, type_tune }
+import test_tabs { css, open_tab }
+import ./driving { SilentSpeaker, open_night, open_with_saved, type_tune }
 import ./memory { Memory }
 import ./speaker { Speaker }
 
@@ -20,9 +20,7 @@ test "the diary gives each night's time, and who made the notes" {
     Entry { seconds: 9, notes_played: 0, notes_carried: 37 },
   ]
 
-  tab = open_blank_tab()
-  tab.store(:local, "diary", json.fill(`{"nights": ?, "memories": ?}`, nights, [Memory(); 6]))
-  tab.visit("/")
+  tab = open_with_saved("diary", json.fill(`{"nights": ?, "memories": ?}`, nights, [Memory(); 6]))
   tab.click("Diary")
   expect tab.texts(css("dialog li")) == [
     "Night 1 It took 1:05, and you played 70 notes.",

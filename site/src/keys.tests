@@ -1,9 +1,9 @@
 // What the keys' marks show, what's said of them, and what the note then does.
 import json
 import random
-import test_tabs { BrowserTab, css, open_blank_tab, open_tab, wait }
+import test_tabs { BrowserTab, css, open_tab, wait }
 import ./cast { Who }
-import ./driving { SilentSpeaker, open_night, type_tune }
+import ./driving { SilentSpeaker, open_night, open_with_saved, type_tune }
 import ./speaker { Speaker }
 
 with test_tabs, Speaker = SilentSpeaker {}
@@ -65,13 +65,10 @@ test "the advice names two starred keys, or one, or none" {
   )
 
   memory = json.fill(`{"strengths": ?}`, [row; 5])
-  tab = open_blank_tab()
-  tab.store(
-    :local,
+  tab = open_with_saved(
     "diary",
     "\{\"nights\": [], \"memories\": [{List.filled(6, memory).join(",")}]}",
   )
-  tab.visit("/")
   type_tune(tab, "adfadf")
   expect tab.texts(css(".bedside p")) == ["Pip is fidgeting. Play a key marked ✦ for a {ending}"]
 }

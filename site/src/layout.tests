@@ -1,13 +1,14 @@
 // What's in view on a small screen.
 import test_tabs { BrowserTab, css, wait }
 import ./diary { Diary }
+import ./diaries { diary_following }
 import ./driving {
-  SilentSpeaker, choose, diary_following, listen_until_won, open_after, open_with_song, type_tune,
+  SilentSpeaker, choose, due_key, follow_one, listen_until_won, open_after, open_with_song,
+  type_tune,
 }
 import ./helpers { lullaby }
 import ./song { Song }
 import ./speaker { Speaker }
-import ./tune { Note }
 
 with test_tabs, Speaker = SilentSpeaker {}
 
@@ -39,11 +40,8 @@ test "on a small phone, all five keys are in view throughout night 1" {
   choose(tab, each("No song", "Little Lamb", sixteen_notes.name))
   var at = 0, seen = Set<Text>()
   for _ in 0..120 {
-    next = tab.texts(css(".key:has(.due) .syllable")).first() else lullaby[at % 5].name
-    starred = tab.texts(css(".key:has(.spark) .syllable"))
-    name = if starred.is_empty() or starred.has(next) { next } else { starred[0] }
-    if name == next { at += 1 }
-    type_tune(tab, "{Int(Note.from_name(name) else panic("{name} isn't a note")) + 1}")
+    next = due_key(tab) else lullaby[at % 5]
+    if follow_one(tab, next) == next { at += 1 }
 
     // Each piece of advice is seen at every size, and each other note at the smallest.
     advice = tab.texts(css(".bedside")).join("")

@@ -1,9 +1,9 @@
 // Listening to a song that's by heart.
 import test_tabs { BrowserTab, css, open_tab, wait }
+import ./diaries { diary_by_heart, diary_following, diary_that_moss_slept_through }
 import ./driving {
-  SilentSpeaker, chimes, choose, diary_by_heart, diary_following, diary_that_moss_slept_through,
-  follow, follow_until_won, listen_until_won, meters, open_after, progress_in, type_tune,
-  write_song,
+  SilentSpeaker, chimes, choose, follow, follow_until_won, listen_until_won, meters, open_after,
+  progress_in, type_tune, write_song,
 }
 
 with test_tabs, Speaker = SilentSpeaker {}

@@ -1,6 +1,6 @@
 import random
 import ./diary { Diary }
-import ./driving { diary_struggling_with }
+import ./diaries { diary_struggling_with }
 import ./helpers { key_to_follow }
 import ./night { Night, Sound }
 import ./singing

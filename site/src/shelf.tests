@@ -1,7 +1,9 @@
 import json
-import test_tabs { BrowserTab, css, open_blank_tab, open_tab, wait }
+import test_tabs { BrowserTab, css, open_tab, wait }
+import ./diaries { diary_before }
 import ./driving {
-  SilentSpeaker, diary_before, listen_until_won, open_night, play_until_won, progress_in, type_tune,
+  SilentSpeaker, listen_until_won, open_night, open_with_saved, play_until_won, progress_in,
+  type_tune,
 }
 import ./speaker { Speaker }
 import ./words
@@ -62,15 +64,8 @@ test "a tab that missed a new litter doesn't give it the old one's memories" {
 const said = css(".bedside p")
 const unreadable_dusk = "The diary couldn't be read, so this is a new litter. {words.dusk(1)}"
 
-fn open_with_diary(text: Str) -> BrowserTab {
-  tab = open_blank_tab()
-  tab.store(:local, "diary", text)
-  tab.visit("/")
-  tab
-}
-
 test "dusk says that the diary couldn't be read until a night is won, and its text is kept" {
-  tab = open_with_diary("\{")
+  tab = open_with_saved("diary", "\{")
   expect tab.texts(said) == [unreadable_dusk]
   tab.click("Mute")
   tab.reload()
@@ -99,7 +94,7 @@ test "dusk says so whenever a damaged diary has given a new litter, and at no ot
     good.replace(`"seconds":`, `"seconds":-`),
   )
 
-  tab = open_with_diary(damaged)
+  tab = open_with_saved("diary", damaged)
   expect tab.texts(said) == [unreadable_dusk]
   tab.store(:local, "diary", good)
   expect tab.texts(said) == [words.dusk(3)]
@@ -112,7 +107,7 @@ test "dusk says so whenever a damaged diary has given a new litter, and at no ot
 }
 
 test "later dusks don't say so, even if nothing can be saved over the damaged diary" {
-  tab = open_with_diary("\{")
+  tab = open_with_saved("diary", "\{")
   tab.set_storage_full(true)
   expect tab.texts(said) == [unreadable_dusk]
   play_until_won(tab)
@@ -141,7 +136,7 @@ const old_diary = `{"nights":[{"seconds":46,"notes_played":52,"notes_carried":0}
 const old_fifth_night = "re do mi sol mi re la sol mi sol mi re re do mi sol mi re sol mi sol mi re do mi sol mi mi re do mi sol mi re do mi la"
 
 test "a diary from before there were songs loses nothing, and its next night goes as it did" {
-  tab = open_with_diary(old_diary)
+  tab = open_with_saved("diary", old_diary)
   expect tab.texts(css(".tally")) == ["Night 5 · 0 of 6 asleep"]
     and tab.count(css(".songline")) == 0
   expect progress_in(tab) == ["New", "New", "New"] and json.encode(saved_in(tab)) == old_diary

@@ -1,5 +1,5 @@
 import random
-import ./driving { au_clair, diary_following, diary_struggling_with }
+import ./diaries { au_clair, diary_following, diary_struggling_with }
 import ./helpers {
   dusk_of, first_night, lullaby, night_after, pass_time, play_slowly, play_to_the_end,
 }

@@ -1,8 +1,9 @@
 import json
 import random
-import test_tabs { BrowserTab, css, open_blank_tab, open_tab, role, wait }
+import test_tabs { BrowserTab, css, open_tab, role, wait }
 import ./book { Book }
-import ./driving { SilentSpeaker, chimes, diary_before, open_night, type_tune, write_song }
+import ./diaries { diary_before }
+import ./driving { SilentSpeaker, chimes, open_night, open_with_saved, type_tune, write_song }
 import ./speaker { Speaker }
 import ./tune { Note }
 import ./words
@@ -161,9 +162,7 @@ test "no letter reaches the burrow from the book, even once the focused button h
 
 test "a book that can't be read says so, and its text is kept" {
   damaged = each("\{", `{"own_songs":[{"id":"a","name":"Empty","notes":[]}]}`)
-  tab = open_blank_tab()
-  tab.store(:local, "songbook", damaged)
-  tab.visit("/")
+  tab = open_with_saved("songbook", damaged)
   tab.click("Songbook")
   expect tab.texts(css(".lost")) == ["The songbook couldn't be read, so this is a new one."]
   expect names_in(tab) == first_names

@@ -1,8 +1,9 @@
 // Choosing tonight's song, and following it.
 import test_tabs { BrowserTab, becomes_true, css, open_tab, role, wait }
+import ./diaries { diary_following }
 import ./driving {
-  SilentSpeaker, choose, diary_following, follow_until_won, listen_until_won, open_after,
-  open_night, progress_in, type_tune, write_song,
+  SilentSpeaker, choose, follow_until_won, listen_until_won, open_after, open_night, progress_in,
+  type_tune, write_song,
 }
 import ./song { first_songs }
 import ./speaker { Speaker }
