@@ -75,16 +75,6 @@ test "muting silences the page but not the game, and lasts through a reload" {
   expect chimes() == "re"
 }
 
-test "the nests and the keys fit on the screen together" {
-  set_time_limit(60s)
-  (width, height) = each((360, 660), (390, 800), (800, 370), (820, 1100), (1366, 650), (1920, 1080))
-  tab = open_night(5)
-  tab.resize(width, height)
-  expect not tab.overflows_horizontally(css("html"))
-  keys = tab.bounding_box(css(".keys"))
-  expect keys.y + keys.height <= F64(height)
-}
-
 test "nothing breaks under random use" {
   set_time_limit(120s)
   open_night(each(1, 5)).run_random_steps(40)

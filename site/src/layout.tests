@@ -1,10 +1,10 @@
-// What's in view on a small screen.
-import test_tabs { BrowserTab, css, wait }
+// That the night fits on the screen, at the sizes that the styles allow for.
+import test_tabs { BrowserTab, css, role, wait }
 import ./diary { Diary }
 import ./diaries { diary_following }
 import ./driving {
-  SilentSpeaker, choose, due_key, follow_one, listen_until_won, open_after, open_with_song,
-  type_tune,
+  SilentSpeaker, choose, due_key, follow_one, listen_until_won, open_after, open_night,
+  open_with_song, type_tune, write_song,
 }
 import ./helpers { lullaby }
 import ./song { Song }
@@ -13,6 +13,7 @@ import ./speaker { Speaker }
 with test_tabs, Speaker = SilentSpeaker {}
 
 const small_phones = [(320, 454), (320, 568), (360, 640), (568, 320)]
+const usual_screens = [(360, 660), (390, 800), (800, 370), (820, 1100), (1366, 650), (1920, 1080)]
 
 const sixteen_notes = Song {
   id: "long",
@@ -20,8 +21,14 @@ const sixteen_notes = Song {
   notes: [:mi, :sol, :sol, :la, :sol, :mi, :re, :do, :re, :mi, :sol, :mi, :re, :do, :do, :re],
 }
 
-fn expect_in_view(tab: BrowserTab, size: (Int, Int), parts: Str) {
-  for box in tab.bounding_boxes(css(parts)) {
+// Resizes the window. The page mustn't scroll sideways, and the keys and these parts must be wholly
+// in view.
+fn expect_to_fit(tab: BrowserTab, size: (Int, Int), parts: [Str] = []) {
+  tab.resize(size.0, size.1)
+  expect not tab.overflows_horizontally(css("html"))
+  boxes = tab.bounding_boxes(css(([".keys", ".key"] + parts).join(", ")))
+  expect not boxes.is_empty()
+  for box in boxes {
     expect 0.0 <= box.x and box.x + box.width <= F64(size.0)
     expect 0.0 <= box.y and box.y + box.height <= F64(size.1)
   }
@@ -32,6 +39,41 @@ fn expect_apart(tab: BrowserTab, parts: Str) {
   for place, box in boxes {
     for other in boxes[..place] { expect not box.overlaps(other) }
   }
+}
+
+test "the nests and the keys fit on the screen together" {
+  set_time_limit(60s)
+  expect_to_fit(open_night(5), usual_screens[each(0..6)])
+}
+
+fn expect_to_fit_with_song(tab: BrowserTab, size: (Int, Int)) {
+  expect_to_fit(tab, size)
+  expect tab.is_visible(css(".songline .stave"))
+}
+
+test "the longest song fits on the screen with the nests and the keys, and in the book" {
+  set_time_limit(120s)
+  tab = open_night(each(1, 5))
+  tab.click("Songbook")
+  write_song(tab, "W".repeat(24), "sol ".repeat(16))
+  tab.click(role(:radio, "W".repeat(24)))
+  for size in usual_screens {
+    expect_to_fit_with_song(tab, size)
+    for part in [".songline", ".songline [aria-current=true]", "dialog"] {
+      expect not tab.overflows_horizontally(css(part))
+    }
+  }
+}
+
+test "a goodnight with news fits on the screen, and so does a dusk that suggests a song" {
+  set_time_limit(120s)
+  tab = open_after(diary_following(5))
+  choose(tab, "Little Burrow")
+  tab.click("Just listen")
+  wait(1m)
+  for size in usual_screens { expect_to_fit_with_song(tab, size) }
+  tab.click("On to night 6")
+  for size in usual_screens { expect_to_fit_with_song(tab, size) }
 }
 
 test "on a small phone, all five keys are in view throughout night 1" {
@@ -46,8 +88,7 @@ test "on a small phone, all five keys are in view throughout night 1" {
     // Each piece of advice is seen at every size, and each other note at the smallest.
     advice = tab.texts(css(".bedside")).join("")
     for size in if seen.has(advice) { small_phones[..1] } else { small_phones[..] } {
-      tab.resize(size.0, size.1)
-      expect_in_view(tab, size, ".key")
+      expect_to_fit(tab, size)
     }
 
     seen.add(advice)
@@ -63,7 +104,7 @@ test "on a small phone, six dots leave a key's name clear" {
   tab.press("d")
   expect tab.count(css(".note-re .dot")) == 6 and tab.count(css(".note-sol .dot")) == 6
   expect_apart(tab, ".dot, .syllable")
-  expect_in_view(tab, size, ".key")
+  expect_to_fit(tab, size)
 }
 
 // The moments of a night that need the most room, each with the longest song and the widest name.
@@ -124,12 +165,11 @@ test "on any screen, a crowded night is all in view, and nothing covers anything
   }
 
   for size in sizes {
-    tab.resize(size.0, size.1)
     parts = "{names_and_marks}, {litter_and_words}, .tally, .tools button"
-    expect_in_view(tab, size, "{parts}, .key")
+    expect_to_fit(tab, size, parts: [parts])
     expect_apart(tab, parts)
     expect_apart(tab, ".murmur, .mood, .bed h2, .tally, .tools button")
-    expect not tab.overflows_horizontally(css("html, .songline li, .bed h2, .mood"))
+    expect not tab.overflows_horizontally(css(".songline li, .bed h2, .mood"))
     expect tab.bounding_boxes(css(".portrait")).all(box => min(box.width, box.height) >= 30.0)
     expect tab.bounding_boxes(css(".portrait, .meter, .tools button")).size == 16
   }

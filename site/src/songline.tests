@@ -137,37 +137,6 @@ test "my songs and the choice outlast a new litter, and their progress doesn't" 
   expect progress_in(tab) == List.filled(4, "New") and tab.texts(title) == ["Dad's song"]
 }
 
-fn expect_to_fit(tab: BrowserTab, parts: [Str]) {
-  for (width, height) in [
-    (360, 660), (390, 800), (800, 370), (820, 1100), (1366, 650), (1920, 1080),
-  ] {
-    tab.resize(width, height)
-    for part in parts { expect not tab.overflows_horizontally(css(part)) }
-    keys = tab.bounding_box(css(".keys"))
-    expect keys.y + keys.height <= F64(height) and tab.is_visible(css(".songline .stave"))
-  }
-}
-
-test "the longest song fits on the screen with the nests and the keys, and in the book" {
-  set_time_limit(120s)
-  tab = open_night(each(1, 5))
-  tab.click("Songbook")
-  write_song(tab, "W".repeat(24), "sol ".repeat(16))
-  tab.click(role(:radio, "W".repeat(24)))
-  expect_to_fit(tab, ["html", ".songline", ".songline [aria-current=true]", "dialog"])
-}
-
-test "a goodnight with news fits on the screen, and so does a dusk that suggests a song" {
-  set_time_limit(120s)
-  tab = open_after(diary_following(5))
-  choose(tab, "Little Burrow")
-  tab.click("Just listen")
-  wait(1m)
-  expect_to_fit(tab, ["html"])
-  tab.click("On to night 6")
-  expect_to_fit(tab, ["html"])
-}
-
 fn goodnight(tab: BrowserTab) -> Text { tab.texts(css(".goodnight p")).join("") }
 
 test "a song that's followed for four nights is by heart on the fifth, and another on the sixth" {
