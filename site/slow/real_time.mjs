@@ -7,45 +7,22 @@ import assert from "node:assert/strict"
 import { test } from "node:test"
 import { setTimeout as sleep } from "node:timers/promises"
 import { assertBetween, browser, dusk, upTheScale } from "../test/support/listening.mjs"
+import { follower, lullaby } from "../test/support/playing.mjs"
 
-// This runs in the page. It notes each rushed note, the win, and each voice as it's begun.
+// This runs in the page, and adds to probe.js. It notes each rushed note, the win, and any voice
+// that's still sounding once its singer is shown asleep.
 function watch() {
-  const seen = { rushed: 0, wonAt: null, hums: [], sleepersHeard: 0 }
-  const all = selector => [...document.querySelectorAll(selector)]
-  let voice = null
-  globalThis.OscillatorNode = class extends OscillatorNode {
-    constructor(context, options) {
-      super(context, options)
-      if (options.periodicWave) seen.hums.push(voice = { tone: this, at: performance.now() })
-    }
-
-    stop(time) {
-      if (voice?.tone === this) Object.assign(voice, { context: this.context, end: time })
-      super.stop(time)
-    }
-  }
-
-  globalThis.StereoPannerNode = class extends StereoPannerNode {
-    constructor(context, options) {
-      super(context, options)
-      voice.nest = Math.round(options.pan / 0.28 + 2.5)
-    }
-  }
-
+  const { all, voices } = probe
+  const seen = { rushed: 0, wonAt: null, sleepersHeard: 0 }
   new MutationObserver(() => {
     if (all(".is-hurried").length > 0) seen.rushed += 1
     if (all(".goodnight").length > 0) seen.wonAt ??= Date.now()
-    seen.sleepersHeard += seen.hums.filter(({ context, end, nest }) =>
+    seen.sleepersHeard += voices.filter(({ context, end, nest }) =>
       context.currentTime < end && all(".bed")[nest].querySelector(".zzz")).length
   }).observe(document, { childList: true, subtree: true })
 
-  globalThis.recorder = {
-    async untilDrawn() {
-      while (all(".keys").length === 0) await new Promise(resolve => setTimeout(resolve, 20))
-    },
-
-    seen: () => ({ ...seen, hums: seen.hums.map(hum => hum.at) }),
-    texts: selector => all(selector).map(found => found.textContent),
+  Object.assign(probe, {
+    seen: () => ({ ...seen, hums: voices.map(voice => voice.begunAt) }),
 
     middleOf(selector) {
       const { x, y, width, height } = all(selector)[0].getBoundingClientRect()
@@ -56,7 +33,7 @@ function watch() {
       const end = performance.now() + seconds * 1000
       while (performance.now() < end);
     },
-  }
+  })
 }
 
 // `tap` doesn't wait for the page, as a finger wouldn't.
@@ -73,8 +50,6 @@ function onPhone(diary, slowdown, use) {
     await use(page, tap)
   }, `(${watch})()`)
 }
-
-const lullaby = ["mi", "sol", "mi", "re", "do"]
 
 // Gives the goodnight, having checked its time against the real one.
 async function goodnight(page, beganAt) {
@@ -99,11 +74,9 @@ function assertHeardFairly({ hums, sleepersHeard }) {
 for (const slowdown of [4, 10]) {
   test(`slowed ${slowdown} times, a note a second wins night 1 in real time`, () =>
     onPhone(dusk(1), slowdown, async (page, tap) => {
-      const beganAt = Date.now()
-      for (let at = 0, played = 0; !(await page.seen()).wonAt; played += 1) {
-        const next = lullaby[at % 5], starred = await page.texts(".key:has(.spark) .syllable")
-        const note = starred.length === 0 || starred.includes(next) ? next : starred[0]
-        if (note === next) at += 1
+      const beganAt = Date.now(), nextKey = follower(page, lullaby)
+      for (let played = 0; !(await page.seen()).wonAt; played += 1) {
+        const note = await nextKey()
         await sleep(beganAt + played * 1000 - Date.now())
         await tap(note)
         await sleep(200)

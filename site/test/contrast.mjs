@@ -4,8 +4,9 @@ import assert from "node:assert/strict"
 import { test } from "node:test"
 import { browser, dusk } from "./support/listening.mjs"
 
-// This runs in the page.
+// This runs in the page, and adds to probe.js.
 function look() {
+  const { buttonNamed, buttons, labelOf } = probe
   const luminance = ([red, green, blue]) => {
     const linear = part => part <= 10 ? part / 3294 : (part / 269 + 0.0521) ** 2.4
     return 0.2126 * linear(red) + 0.7152 * linear(green) + 0.0722 * linear(blue)
@@ -20,22 +21,8 @@ function look() {
     return Array.from({ length: data.length / 4 }, (_, at) => luminance(data.subarray(at * 4)))
   }
 
-  // Those in the open dialog, if there is one.
-  const buttons = () =>
-    [...(document.querySelector("dialog") ?? document).querySelectorAll("button")]
-  const labelOf = button => button.ariaLabel ?? button.textContent
-  const buttonNamed = label => buttons().find(button => labelOf(button) === label)
-
-  globalThis.recorder = {
-    async untilDrawn() {
-      while (!document.querySelector(".keys")) await new Promise(resolve => setTimeout(resolve, 20))
-    },
-
-    async click(label) {
-      buttonNamed(label).click()
-      await new Promise(requestAnimationFrame)
-    },
-
+  Object.assign(probe, {
+    nextFrame: () => new Promise(requestAnimationFrame),
     buttonsWithIcons: () => buttons().filter(button => button.querySelector("svg")).map(labelOf),
 
     // Gives the place of this button's icon, having shown or hidden it.
@@ -54,7 +41,7 @@ function look() {
       const ink = front[changes.indexOf(Math.max(...changes))]
       return Math.min(...back.map(it => (Math.max(ink, it) + 0.05) / (Math.min(ink, it) + 0.05)))
     },
-  }
+  })
 }
 
 function withTheme(theme, [width, height], use) {
@@ -92,6 +79,7 @@ for (const theme of ["light", "dark"]) {
       withTheme(theme, size, async (page, assertPlain, send) => {
         for (const pressed of ["Mute", "Songbook", "Add la", "Close", "Diary", "Close", "Mute"]) {
           await page.click(pressed)
+          await page.nextFrame()
           for (const label of await page.buttonsWithIcons()) {
             // Undo is dimmed while there's nothing to undo.
             if (label === "Undo" && pressed === "Songbook") continue

@@ -5,6 +5,7 @@ import { test } from "node:test"
 import {
   assertBetween, dusk, notes, record, silence, singersOn, upTheScale,
 } from "./support/listening.mjs"
+import { isWon } from "./support/playing.mjs"
 
 test("a muted page is silent until it's unmuted", async () => {
   const tape = await record(dusk(5, () => 100), async page => {
@@ -127,7 +128,7 @@ test("sleepers aren't heard when an audio clock that had stalled runs again", as
     await listenIntoChorus(page, 0.3)
     await page.stallSound()
     cutAt = await page.time()
-    while ((await page.texts(".goodnight")).length === 0) await page.wait(0.5)
+    while (!await isWon(page)) await page.wait(0.5)
     await page.restoreSound()
     await page.ringOut(2)
   })
@@ -187,7 +188,7 @@ const sounds = {
   "an echo": page => listenIntoChorus(page, 0.8),
   async "the crickets"(page) {
     await page.click("Just listen")
-    while ((await page.texts(".goodnight")).length === 0) await page.wait(0.1)
+    while (!await isWon(page)) await page.wait(0.1)
     await page.wait(1.6)
   },
 }

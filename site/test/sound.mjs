@@ -6,6 +6,7 @@ import {
   assertBetween, assertPitch, dusk, hertzOf, litter, notes, octaveOf, record, silence, singersOn,
   upTheScale,
 } from "./support/listening.mjs"
+import { isWon } from "./support/playing.mjs"
 
 test("each key chimes at once, at its own pitch, and dies away", async () => {
   const tape = await record(dusk(1), async page => {
@@ -102,12 +103,12 @@ test("a night that they sing alone is in tune, and ends in silence and crickets"
   const tape = await record(dusk(5, upTheScale), async page => {
     await page.click("Just listen")
     await page.wait(2)
-    while ((await page.texts(".goodnight")).length === 0) {
+    while (!await isWon(page)) {
       const singers = await singersOn(page)
       if (singers.length > 0) sung.push({ singers, start: await page.time() })
       for (let tick = 0; tick < 9 && wonAt === 0; tick += 1) {
         await page.wait(0.1)
-        if ((await page.texts(".goodnight")).length > 0) wonAt = await page.time()
+        if (await isWon(page)) wonAt = await page.time()
       }
     }
 

@@ -7,7 +7,8 @@ import { createServer } from "node:http"
 import { tmpdir } from "node:os"
 import { extname, join } from "node:path"
 
-const recorder = readFileSync(new URL("recorder.js", import.meta.url), "utf8")
+const [probe, recorder] = ["probe.js", "recorder.js"]
+  .map(name => readFileSync(new URL(name, import.meta.url), "utf8"))
 const mediaTypes = { ".html": "text/html", ".js": "text/javascript", ".css": "text/css" }
 
 async function serve(folder) {
@@ -65,19 +66,20 @@ export async function startBrowser(siteFolder) {
   const send = connect(child)
 
   // Gives `use` a page that has this diary saved, and a way to send it DevTools commands. Each of
-  // the page's methods calls that of the `recorder` which `script` defines.
+  // the page's methods calls that of probe.js, or one that `script` adds to it.
   async function withPage(diary, use, script = recorder) {
     const { browserContextId } = await send("Target.createBrowserContext")
     const { targetId } = await send("Target.createTarget", { url: "about:blank", browserContextId })
     const { sessionId } = await send("Target.attachToTarget", { targetId, flatten: true })
-    const source = `${script}\nlocalStorage.diary = ${JSON.stringify(JSON.stringify(diary))}`
+    const saveDiary = `localStorage.diary = ${JSON.stringify(JSON.stringify(diary))}`
+    const source = [probe, script, saveDiary].join(";\n")
     await send("Page.enable", {}, sessionId)
     await send("Page.addScriptToEvaluateOnNewDocument", { source }, sessionId)
     await send("Page.navigate", { url: `http://127.0.0.1:${server.address().port}/` }, sessionId)
 
     const page = new Proxy({}, {
       get: (_, method) => async (...args) => {
-        const expression = `recorder.${method}(...${JSON.stringify(args)})`
+        const expression = `probe.${method}(...${JSON.stringify(args)})`
         const { result, exceptionDetails } = await send(
           "Runtime.evaluate", { expression, awaitPromise: true, returnByValue: true }, sessionId)
         if (exceptionDetails) throw new Error(`${expression}: ${result.description ?? exceptionDetails.text}`)

@@ -1,12 +1,12 @@
-// Runs in the page, before its own script. It swaps the loudspeaker for a tape, and the clock for
+// Runs in the page, and adds to probe.js. It swaps the loudspeaker for a tape, and the clock for
 // one that only moves in step with that tape. So what's recorded is what Chromium would have
 // played, and it's the same however slow the machine is.
-globalThis.recorder = (() => {
+Object.assign(probe, (() => {
+  const { all, buttonNamed, settle } = probe
+
   // At this rate, a step is a whole number of the blocks that Web Audio works in.
   const sampleRate = 32000, stepMs = 100, tapeSeconds = 120
 
-  const realTimeout = setTimeout.bind(globalThis)
-  const settle = () => new Promise(resolve => realTimeout(resolve))
   const timers = new Map(), startDate = Date.now()
   let nowMs = 0, lastTimer = 0
   performance.now = () => nowMs
@@ -14,7 +14,7 @@ globalThis.recorder = (() => {
   Object.defineProperty(Event.prototype, "timeStamp", { get() { return this.pressedMs ?? nowMs } })
   globalThis.clearTimeout = id => timers.delete(id)
   globalThis.setTimeout = (run, ms = 0) => {
-    timers.set(++lastTimer, { run, dueMs: nowMs + ms })
+    timers.set(++lastTimer, { run, runAtMs: nowMs + ms })
     return lastTimer
   }
 
@@ -30,32 +30,6 @@ globalThis.recorder = (() => {
 
     get state() { return isResumed ? "running" : "suspended" }
     async resume() { isResumed ||= mayResume }
-  }
-
-  // Only a voice has a waveform of its own, and each is then given its nest's place in the stereo.
-  const hums = []
-  globalThis.OscillatorNode = class extends OscillatorNode {
-    constructor(context, options) {
-      super(context, options)
-      if (options.periodicWave) hums.push(this.hum = {})
-    }
-
-    start(time) {
-      if (this.hum) this.hum.start = Math.max(time, tapeMs / 1000)
-      super.start(time)
-    }
-
-    stop(time) {
-      if (this.hum) this.hum.end = time
-      super.stop(time)
-    }
-  }
-
-  globalThis.StereoPannerNode = class extends StereoPannerNode {
-    constructor(context, options) {
-      super(context, options)
-      hums.at(-1).nest = Math.round(options.pan / 0.28 + 2.5)
-    }
   }
 
   function roll() {
@@ -74,8 +48,9 @@ globalThis.recorder = (() => {
   }
 
   async function runTimers() {
-    for (const [id, timer] of [...timers].sort(([, one], [, other]) => one.dueMs - other.dueMs)) {
-      if (timer.dueMs <= nowMs && timers.delete(id)) timer.run()
+    const inOrder = [...timers].sort(([, one], [, other]) => one.runAtMs - other.runAtMs)
+    for (const [id, timer] of inOrder) {
+      if (timer.runAtMs <= nowMs && timers.delete(id)) timer.run()
     }
 
     await settle()
@@ -89,22 +64,7 @@ globalThis.recorder = (() => {
     })
   }
 
-  const buttonNamed = label => [...document.querySelectorAll("button")]
-    .find(button => (button.ariaLabel ?? button.textContent) === label)
-
   return {
-    async untilDrawn() {
-      for (let tries = 0; !document.querySelector(".keys"); tries += 1) {
-        if (tries > 10_000) throw new Error("the page wasn't drawn")
-        await settle()
-      }
-    },
-
-    async click(label) {
-      buttonNamed(label).click()
-      await settle()
-    },
-
     // A key plays as the finger lands, but the browser only allows sound once it's lifted.
     async touch(label) {
       for (const type of ["pointerdown", "pointerup"]) {
@@ -152,16 +112,8 @@ globalThis.recorder = (() => {
       await settle()
     },
 
-    texts: selector => [...document.querySelectorAll(selector)].map(found => found.textContent),
-
-    attribute: (selector, name) => document.querySelector(selector).getAttribute(name),
-
-    // Each voice that has been begun, with its start and end on the tape, and its nest from 0 to 5.
-    hums: () => hums,
-
     // What the page shows of the night.
     burrow() {
-      const all = selector => [...document.querySelectorAll(selector)]
       return {
         words: this.texts(".mood, .murmurs, .bead, .bedside"),
         meters: all(".meter").map(meter => meter.ariaValueNow),
@@ -205,4 +157,4 @@ globalThis.recorder = (() => {
       return { sampleRate, channels: await Promise.all(channels.map(toBase64)) }
     },
   }
-})()
+})())

@@ -1,12 +1,12 @@
 #!/usr/bin/env node
-// Records whole nights as sound.mjs does, with and without stalls, and compares them.
+// Records nights with and without stalls, and checks that they go the same way and that no sleeper
+// is heard. For whether a note that's held up is rushed, see late_presses.mjs.
 import assert from "node:assert/strict"
 import { test } from "node:test"
 import {
   assertBetween, dusk, litter, notes, record, silence, upTheScale,
 } from "./support/listening.mjs"
-
-const isWon = async page => (await page.texts(".goodnight")).length > 0
+import { isWon } from "./support/playing.mjs"
 
 // Gives a function that picks one of its arguments, in a way that the seed repeats.
 function picker(seed) {
@@ -144,4 +144,33 @@ test("the last singer isn't heard asleep when the whole device freezes in its hu
     assertBetween(0.01, tape.cut(cutAt - 0.05, cutAt).peak(), 0.5, "the peak before")
     assertBetween(0, tape.cut(cutAt).peak(), silence, "the peak afterward")
   }
+})
+
+test("a stall before a dialog counts, but not the dialog, or a stall past 2 s", async () => {
+  const [plain, stalled] = [[], []]
+  await record(dusk(5, upTheScale), async page => {
+    await page.click("Just listen")
+    for (const seconds of [1.5, 1, 2.1]) {
+      await page.wait(seconds)
+      plain.push(await page.burrow())
+    }
+  })
+
+  await record(dusk(5, upTheScale), async page => {
+    await page.click("Just listen")
+    await page.stall(1.5)
+    await page.click("Diary")
+    await page.stall(3)
+    await page.click("Close")
+    stalled.push(await page.burrow())
+    await page.wait(1)
+    stalled.push(await page.burrow())
+
+    // The stall is counted from the next tick, which is a tenth of a second off.
+    await page.stall(30)
+    await page.recover()
+    stalled.push(await page.burrow())
+  })
+
+  assert.deepEqual(stalled, plain)
 })

@@ -1,12 +1,11 @@
 #!/usr/bin/env node
-// Records the built page as sound.mjs does, on a device that's slow or that stalls.
+// Presses keys that a slow or stalled page only hears of later, and checks when each note counts
+// and whether it's rushed. For what a stall does to the rest of a night, see stalled_nights.mjs.
 import assert from "node:assert/strict"
 import { test } from "node:test"
-import { dusk, record, upTheScale } from "./support/listening.mjs"
+import { dusk, record } from "./support/listening.mjs"
+import { follower, isWon, lullaby } from "./support/playing.mjs"
 
-const lullaby = ["mi", "sol", "mi", "re", "do"]
-
-const isWon = async page => (await page.texts(".goodnight")).length > 0
 const isRushed = async page => (await page.texts(".bedside p"))[0].startsWith("Slower!")
 
 // The page only gets to run at the end of each `lag` seconds.
@@ -17,15 +16,12 @@ async function lagFor(page, seconds, lag) {
   }
 }
 
-// Plays the tune's next key, unless only other keys have a star, and then the lowest of those.
 async function followFirstNight(lag) {
   let goodnight = ""
   await record(dusk(1), async page => {
-    for (let at = 0; !await isWon(page);) {
-      const next = lullaby[at % 5], starred = await page.texts(".key:has(.spark) .syllable")
-      const note = starred.length === 0 || starred.includes(next) ? next : starred[0]
-      if (note === next) at += 1
-      await page.click(note)
+    const nextKey = follower(page, lullaby)
+    while (!await isWon(page)) {
+      await page.click(await nextKey())
       assert.ok(!await isRushed(page), `the note at ${await page.time()} s was rushed`)
       await lagFor(page, 1, lag)
     }
@@ -78,33 +74,4 @@ test("notes pressed 0.5 s apart aren't rushed, even if the timers get in first",
     await page.pressLate("sol", 0.1)
     assert.ok(await isRushed(page))
   })
-})
-
-test("a stall before a dialog counts, but not the dialog, or a stall past 2 s", async () => {
-  const [plain, stalled] = [[], []]
-  await record(dusk(5, upTheScale), async page => {
-    await page.click("Just listen")
-    for (const seconds of [1.5, 1, 2.1]) {
-      await page.wait(seconds)
-      plain.push(await page.burrow())
-    }
-  })
-
-  await record(dusk(5, upTheScale), async page => {
-    await page.click("Just listen")
-    await page.stall(1.5)
-    await page.click("Diary")
-    await page.stall(3)
-    await page.click("Close")
-    stalled.push(await page.burrow())
-    await page.wait(1)
-    stalled.push(await page.burrow())
-
-    // The stall is counted from the next tick, which is a tenth of a second off.
-    await page.stall(30)
-    await page.recover()
-    stalled.push(await page.burrow())
-  })
-
-  assert.deepEqual(stalled, plain)
 })
