@@ -444,3 +444,79 @@ test "late at night, only a taught song that goes three ways from a note is call
     expect advice(night) == text
   }
 }
+
+test "late at night, Little Lamb is called tangled" {
+  set_time_limit(120s)
+  tab = open_tab("/")
+  choose(tab, "Little Lamb")
+  type_tune(tab, "dsasdddsssdff".repeat(3))
+  wait(125s)
+  tab.press("d")
+  expect tab.texts(said) == [
+    "It's getting late, and Little Lamb may be too tangled. A simple tune is easier to follow, such as mi, sol, mi, re, do.",
+  ]
+}
+
+test "they stay tired of the song through half a minute in the book" {
+  set_time_limit(120s)
+  tab = listen_to_au_clair()
+  wait(110s)
+  for button in ["Songbook", "Add do", "Listen to Little Lamb"] { tab.click(button) }
+  wait(30s)
+  tab.click("Close")
+  wait(1s)
+  expect tab.texts(said) == [tired]
+  wait(1m)
+  expect tab.texts(css(".goodnight p")) == [
+    "It took 2:29, and they hummed all 149 notes. The song was Au clair de la lune. They know it by heart!",
+  ]
+}
+
+test "the advice goes on asking for an untaught song, whatever else it has to say" {
+  memories = helpers.dusk_of(5).memories_at_dusk
+  var night = Night(5, memories, practice: Practice(first_songs[2], :played(0)))
+  asking = asking_for("Little Lamb", 0)
+  expect advice(night) == asking and advice(Night(5, memories)) == "Hush…"
+  helpers.pass_time(edit night, 20)
+  expect advice(night) == "They're carrying the tune. {asking}"
+
+  night = Night(1, helpers.blank_memories, practice: night.practice)
+  for _ in 0..7 { helpers.play_slowly(edit night, [:la, :sol, :mi, :re, :do]) }
+  helpers.play_slowly(edit night, [:mi])
+  expect advice(night) == "Only Pip and Bramble are still awake. {asking}"
+}
+
+test "each dusk has its own words, and fewer of them when there's a song to teach" {
+  (number, usual, before_lesson) = each(
+    (
+      1,
+      "It's bedtime. Make up a short tune, and play it slowly, round and round, until all six are asleep. Try mi, sol, mi, re, do.",
+      "It's bedtime.",
+    ),
+    (
+      2,
+      "They remember last night's tune. Play it again, and listen for Clover and Wren once they're drowsy.",
+      "Listen for Clover and Wren once they're drowsy.",
+    ),
+    (
+      3,
+      "Moss and Pip have been practicing too. When someone starts to hum, try lifting your hands.",
+      "Moss and Pip have been practicing too.",
+    ),
+    (
+      4,
+      "Even Thimble and Bramble will join in tonight, and they can carry the tune a long way.",
+      "Even Thimble and Bramble will join in tonight.",
+    ),
+    (
+      5,
+      "The moon is full, and they know the tune well. Perhaps they won't need you at all.",
+      "The moon is full.",
+    ),
+    (6, "The lullaby is theirs now. Listen, play along, or teach them a new one.", "It's bedtime."),
+  )
+
+  expect at_dusk(Night(number, helpers.blank_memories), Diary(), []) == usual
+  night = Night(number, helpers.blank_memories, practice: Practice(first_songs[0], :played(1)))
+  expect at_dusk(night, Diary(), []) == "{before_lesson} {asking_for("Little Burrow", 1)}"
+}

@@ -77,6 +77,22 @@ test "the night waits while its tab is hidden" {
   expect Speaker.hum.calls.size > hums
 }
 
+test "a wait in a dialog or a hidden tab doesn't keep a note from being rushed" {
+  is_hidden = each(false, true)
+  (pause, start) =
+    each((100ms, "Slower! A lullaby wants about one note a second."), (200ms, "They're learning."))
+
+  tab = open_tab("/")
+  tab.press("d")
+  wait(200ms)
+  if is_hidden { tab.hide() } else { tab.click("How to play") }
+  wait(10s)
+  if is_hidden { tab.show() } else { tab.click("Close") }
+  wait(pause)
+  tab.press("f")
+  expect tab.texts(css(".bedside p"))[0].starts_with(start)
+}
+
 test "two tabs that play the same night win it only once" {
   first = open_night(5)
   second = open_tab("/")

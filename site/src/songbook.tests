@@ -255,3 +255,26 @@ test "nothing but the form's own controls changes a half-written song" {
     expect draft_in(tab) == (notes.join(" "), name)
   }
 }
+
+test "closing the book forgets a refusal, but not what was written" {
+  tab = open_book()
+  write_song(tab, "", "la sol")
+  expect tab.texts(css(".refusal")) == ["A song needs a name."]
+  write_song(tab, "little lamb", "")
+  expect tab.texts(css(".refusal")) == ["The book already has a song with that name."]
+  for button in ["Close", "Songbook"] { tab.click(button) }
+  expect tab.count(css(".refusal")) == 0 and draft_in(tab) == ("la sol", "little lamb")
+}
+
+test "a half-written song outlasts a new litter, and stays in its own tab" {
+  tab = open_night(3)
+  for button in ["Songbook", "Add la", "Add sol"] { tab.click(button) }
+  tab.type("Name", "Dad")
+  for button in ["Close", "Diary", "Start again with a new litter", "Start again"] {
+    tab.click(button)
+  }
+
+  expect is_at_first_dusk(tab)
+  tab.click("Songbook")
+  expect draft_in(tab) == ("la sol", "Dad") and draft_in(open_book()) == ("", "")
+}

@@ -186,3 +186,13 @@ test "a round of theirs leaves the song Taught, if the night isn't won" {
   tab.reload()
   expect progress_in(tab)[0] == "Taught"
 }
+
+test "after one note of mine on the fifth night, they learn the song by heart without me" {
+  tab = open_after(diary_following(5))
+  choose(tab, "Little Burrow")
+  tab.press("d")
+  wait(1m)
+  expect tab.texts(css(".goodnight h2")) == ["All six are asleep."]
+  expect goodnight(tab)
+    == "It took 0:43. You played 1 note, and they hummed 46 by themselves. The song was Little Burrow. They know it by heart!"
+}

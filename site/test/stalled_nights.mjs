@@ -174,3 +174,19 @@ test("a stall before a dialog counts, but not the dialog, or a stall past 2 s", 
 
   assert.deepEqual(stalled, plain)
 })
+
+test("a stall of 5 s doesn't end the phrase, though 5 s of silence does", async () => {
+  for (const [pause, due, arrows] of [["stall", "mi", 1], ["wait", "do", 0]]) {
+    await record(dusk(1), async page => {
+      await page.chooseSong("Over the Hill")
+      await page.click("do")
+      await page[pause](5)
+      await page.click("re")
+      assert.deepEqual(await page.texts(".key:has(.due) .syllable"), [due])
+      await page.click("About Pip")
+      for (const selector of [".arrow", "#step-do-to-re"]) {
+        assert.equal((await page.texts(selector)).length, arrows)
+      }
+    })
+  }
+})

@@ -57,6 +57,12 @@ globalThis.probe = (() => {
       await settle()
     },
 
+    async chooseSong(name) {
+      await this.click("Songbook")
+      all(".song label").find(label => label.textContent === name).click()
+      await this.click("Close")
+    },
+
     texts: selector => all(selector).map(found => found.textContent),
     attribute: (selector, name) => document.querySelector(selector).getAttribute(name),
     hums: () => voices.map(({ nest, begunAt, start, end }) => ({ nest, begunAt, start, end })),
