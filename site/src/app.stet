@@ -2,6 +2,7 @@ import icons { Icon }
 import widgets/dialog
 import widgets/tooltips
 import ./bedside { Bedside }
+import ./dialogs
 import ./diary { Diary }
 import ./game
 import ./garland { Garland }
@@ -9,6 +10,7 @@ import ./keys { Keys }
 import ./litter { Litter }
 import ./memory { Memory }
 import ./music_box
+import ./muting
 import ./night { Night }
 import ./scenery { Earth, Sky }
 import ./sheets { Sheets }
@@ -57,7 +59,7 @@ claim never uses Storage.set except [
   shelf.add_song,
   shelf.remove_song,
   shelf.choose_song,
-  game.toggle_sound,
+  muting.toggle,
 ]
 
 claim before shelf.record(night) { night.is_won() }
@@ -85,8 +87,8 @@ view Page() {
     <main class.has-song={game.tonight.practice is not none}>
       <div class="burrow">
         <Earth sleepers={game.tonight.sleepers()}/>
-        <Garland beads={game.beads}/>
-        <Litter night={game.tonight} on.choose={game.show(:profile(value))}/>
+        <Garland/>
+        <Litter night={game.tonight} on.choose={dialogs.show(:profile(value))}/>
         <Bedside/>
       </div>
       <div class="keyboard"><Songline night={game.tonight}/><Keys/></div>
@@ -98,13 +100,13 @@ view Page() {
 
 view Tools() {
   <div class="tools">
-    <Tool label="How to play" on.click={game.show(:help)}>
+    <Tool label="How to play" on.click={dialogs.show(:help)}>
       <Icon name={icons.circle_question_mark}/>
     </Tool>
-    <Tool label="Songbook" on.click={game.show(:songbook)}><Icon name={icons.music}/></Tool>
-    <Tool label="Diary" on.click={game.show(:diary)}><Icon name={icons.book_open}/></Tool>
-    <Tool label="Mute" aria-pressed={game.is_muted} on.click={game.toggle_sound()}>
-      <Icon name={if game.is_muted { icons.volume_x } else { icons.volume_2 }}/>
+    <Tool label="Songbook" on.click={dialogs.show(:songbook)}><Icon name={icons.music}/></Tool>
+    <Tool label="Diary" on.click={dialogs.show(:diary)}><Icon name={icons.book_open}/></Tool>
+    <Tool label="Mute" aria-pressed={muting.is_muted} on.click={muting.toggle()}>
+      <Icon name={if muting.is_muted { icons.volume_x } else { icons.volume_2 }}/>
     </Tool>
   </div>
 }

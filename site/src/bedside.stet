@@ -1,5 +1,6 @@
 // The words and buttons between the nests and the keys.
 import ./advice { advice, at_dusk }
+import ./crickets { Crickets }
 import ./diary
 import ./game
 import ./metronome { Press }
@@ -11,6 +12,7 @@ pub view Bedside() {
   <section class="bedside" aria-label="Bedside" aria-live="polite">
     if game.tonight.is_won() {
       <Goodnight/>
+      <Crickets/>
     } else if game.has_begun {
       <p>{advice(game.tonight)}</p>
     } else {

@@ -1,8 +1,8 @@
 // The night that's being played, and the clock that moves it on.
-import storage
-import ./cast { Who }
-import ./garland { Bead, most_beads }
+import ./dialogs
+import ./garland
 import ./metronome { Metronome, PageTime, Press, now }
+import ./muting
 import ./night { Night, Sound }
 import ./shelf
 import ./speaker { Speaker }
@@ -16,41 +16,16 @@ var as_last_left = @tonight
 
 tested claim @tonight == @as_last_left
 
-pub live nights_won = shelf.latest.nights
-pub var beads: List<Bead> = []
-
-// The clock waits at dusk until the player is ready.
+// The night waits at dusk until the player is ready.
 pub var has_begun = false
 
 // This is none while the night waits.
 var clock: Metronome? = none
 
-pub type Sheet = profile(Who) | help | diary | songbook
-
-pub var open_sheet: Sheet? = none
-
-pub fn show(sheet: Sheet?) {
-  claim identical(@tonight, old @tonight)
-
-  @open_sheet = sheet
-}
-
-live muting = storage.slot("muted", false)
-pub live is_muted = @muting.value
-
-pub fn toggle_sound() { @muting.set(not @is_muted) }
-
-// The setting is shared, so it may be another tab that changes it.
-task follow_muting {
-  restart on @is_muted
-
-  Speaker.set_muted(@is_muted)
-}
-
 pub fn start_next_night() {
   @tonight = shelf.latest.next_night(song: shelf.chosen_song)
   @as_last_left = @tonight
-  @beads = []
+  garland.clear()
   @has_begun = false
   @clock = none
 }
@@ -65,7 +40,6 @@ task follow_choice {
 
 pub fn start_new_litter() {
   shelf.erase()
-  @open_sheet = none
   start_next_night()
 }
 
@@ -125,9 +99,8 @@ fn perform(made: Sound?, due: PageTime) {
 
   @as_last_left = @tonight
   sound = made else return
-  @beads.push(Bead { place: @tonight.notes_so_far(), sound })
-  if @beads.size > most_beads { _ = @beads.remove(0) }
-  if not @is_muted { speaker.sound_out(sound, due) }
+  garland.add(@tonight.notes_so_far(), sound)
+  if not muting.is_muted { speaker.sound_out(sound, due) }
 }
 
 var is_in_view = Window.is_visible()
@@ -140,7 +113,7 @@ task watch_visibility {
 }
 
 // A hidden tab's timers are too slow to keep a tune, so the night waits.
-live is_waiting = not @is_in_view or @open_sheet is not none
+live is_waiting = not @is_in_view or dialogs.open_sheet is not none
 
 task keep_time {
   run while @has_begun and not @is_waiting and not @tonight.is_won()
@@ -158,22 +131,4 @@ task stop_clock {
 
   catch_up(now())
   @clock = none
-}
-
-// The winning tick may be a timer's, or one that a key or a dialog caught up with.
-task save_win {
-  run while @tonight.is_won()
-
-  // The claim in app.stet can't see a task's condition.
-  if @tonight.is_won() { shelf.record(@tonight) }
-}
-
-// Once the burrow is quiet, the crickets outside can be heard for a little while.
-task crickets {
-  run while @tonight.is_won()
-
-  for pause in [1500ms, 700ms, 2s, 600ms, 700ms, 3s, 800ms] {
-    await sleep(pause)
-    if not @is_muted { Speaker.chirp() }
-  }
 }

@@ -8,6 +8,7 @@ import ./driving {
 }
 import ./helpers
 import ./words
+import ./cast { Who }
 
 with test_tabs, Speaker = SilentSpeaker {}
 

@@ -1,18 +1,20 @@
 // The diary of nights, in which the litter's share of the tune can be seen to grow.
 import widgets/dialog
+import ./dialogs
 import ./diary { Entry }
 import ./game
+import ./shelf
 import ./words
 
 pub view History() {
-  if game.nights_won.is_empty() {
+  if shelf.latest.nights.is_empty() {
     <p>"Nothing yet. A night goes in the diary once all six are asleep."</p>
   } else {
     <p class="legend">
       <span class="yours">"Your notes"</span><span class="theirs">"Theirs"</span>
     </p>
     <ol>
-      for index, entry in game.nights_won key index { <Line number={index + 1} entry={entry}/> }
+      for index, entry in shelf.latest.nights key index { <Line number={index + 1} entry={entry}/> }
     </ol>
     <button class="ghost" on.click={await offer_new_litter()}>
       "Start again with a new litter"
@@ -40,5 +42,7 @@ fn offer_new_litter() {
     is_destructive: true,
   )
 
-  if is_sure { game.start_new_litter() }
+  if not is_sure { return }
+  game.start_new_litter()
+  dialogs.show(none)
 }

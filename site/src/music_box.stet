@@ -2,6 +2,7 @@
 import ./cast { Who }
 import ./chorus
 import ./game
+import ./muting
 import ./night { Night }
 import ./shelf
 import ./song { Song }
@@ -16,7 +17,7 @@ pub var singers: List<Who> = []
 // This is called during a press, which is when a browser allows sound.
 pub fn chime(note: Note) {
   Speaker.switch_on()
-  if not game.is_muted { Speaker.chime(note) }
+  if not muting.is_muted { Speaker.chime(note) }
 }
 
 // However a song ends, its hums end with it. Once the book has closed, a singer can be asleep at
@@ -59,6 +60,6 @@ fn play_note(song: Song, place: Size) {
   // are left out, or they'd all be heard at once when it came back.
   if place > 0 and not Speaker.is_audible() { return }
   chime(note)
-  if game.is_muted { return }
+  if muting.is_muted { return }
   for who in voices { Speaker.hum_along(who, note) }
 }

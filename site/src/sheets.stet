@@ -1,6 +1,7 @@
 // The dialogs. The night waits while one is open.
 import icons { Icon }
 import widgets/dialog
+import ./dialogs
 import ./game
 import ./history { History }
 import ./profile { Profile }
@@ -8,7 +9,7 @@ import ./songbook { Songbook }
 import ./words
 
 pub view Sheets() {
-  match game.open_sheet {
+  match dialogs.open_sheet {
     some(:profile(who)) => <Sheet title={words.name(who)}>
       <Profile youngster={game.tonight.youngster(who)} night_number={game.tonight.number}/>
     </Sheet>
@@ -21,10 +22,10 @@ pub view Sheets() {
 }
 
 view Sheet(title: Str, children: view()) {
-  <dialog.Dialog class="leaflet" aria-label={title} on.close={game.show(none)}>
+  <dialog.Dialog class="leaflet" aria-label={title} on.close={dialogs.show(none)}>
     <div class="heading">
       <h2>{title}</h2>
-      <button class="ghost icon" aria-label="Close" on.click={game.show(none)}>
+      <button class="ghost icon" aria-label="Close" on.click={dialogs.show(none)}>
         <Icon name={icons.x}/>
       </button>
     </div>

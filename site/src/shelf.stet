@@ -17,7 +17,15 @@ pub live latest = @saved.value
 // the damage came later.
 pub live is_lost = @saved.is_unreadable and @saved.found is none
 
-pub fn record(night: Night) {
+// The winning tick may be a timer's, or one that a key or a dialog caught up with.
+task save_win {
+  run while game.tonight.is_won()
+
+  // The claim in app.stet can't see a task's condition.
+  if game.tonight.is_won() { record(game.tonight) }
+}
+
+fn record(night: Night) {
   claim Diary.record(night: night) called
 
   @saved.change(it => it.record(night))
