@@ -2,6 +2,7 @@ import icons { Icon }
 import widgets/dialog
 import widgets/tooltips
 import ./bedside { Bedside }
+import ./clock
 import ./dialogs
 import ./diary { Diary }
 import ./game
@@ -41,6 +42,7 @@ claim never uses game.perform except [game.play, game.tick]
 // No note is played and no time passes without being performed.
 claim never uses Night.play except [game.play]
 claim never uses Night.tick except [game.tick]
+claim never uses game.tick except [clock.catch_up]
 
 // A youngster comes from the diary, and only hears, hums and dozes by way of a note or a tick. So
 // nothing goes around the claims of those three.

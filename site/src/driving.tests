@@ -18,7 +18,7 @@ pub SilentSpeaker is Speaker {
   fn is_audible(self) -> Bool { true }
   fn set_muted(self, _is_muted: Bool) {}
   fn chime(self, _note: Note) {}
-  fn hum(self, _who: Who, _note: Note, _due: PageTime) {}
+  fn hum(self, _who: Who, _note: Note, _starts_at: PageTime) {}
   fn end_overdue_hums(self) {}
   fn hum_along(self, _who: Who, _note: Note) {}
   fn hush(self) {}

@@ -9,7 +9,7 @@ pub const tick_length = 1000 / ticks_a_second
 const longest_stall = 2000
 
 // Presses that are this far apart are never rushed.
-const patient_gap = 500
+const well_spaced_gap = 500
 
 // A time on the clock that stamps the page's events, in milliseconds.
 pub type PageTime = Int
@@ -43,21 +43,21 @@ pub fn Metronome.take_tick(edit self, time: PageTime) -> PageTime? {
   claim if result is none { identical(self, old self) }
 
   // The night never runs ahead of real time, and only falls behind it in a stall of over 2 s.
-  claim if result is some(due) {
-    old @next_tick_at <= due <= time and @next_tick_at == due + 100
+  claim if result is some(tick_at) {
+    old @next_tick_at <= tick_at <= time and @next_tick_at == tick_at + 100
   }
 
-  claim if result is some(due) and due != old @next_tick_at { time - due == 2000 }
+  claim if result is some(tick_at) and tick_at != old @next_tick_at { time - tick_at == 2000 }
   claim @last_press == old @last_press
 
   if time < @next_tick_at { return none }
-  due = max(@next_tick_at, time - longest_stall)
-  @next_tick_at = due + tick_length
-  due
+  tick_at = max(@next_tick_at, time - longest_stall)
+  @next_tick_at = tick_at + tick_length
+  tick_at
 }
 
-// Returns whether this press is known not to be rushed. The ticks can't always tell, since some may
-// have been taken while the press was on its way.
+// Returns whether this press is well spaced from the last, and so known not to be rushed. The ticks
+// can't always tell, since some may have been taken while the press was on its way.
 pub fn Metronome.note_press(edit self, press: Press) -> Bool {
   claim result
     == (old @last_press is some(last)
@@ -65,6 +65,6 @@ pub fn Metronome.note_press(edit self, press: Press) -> Bool {
   claim @last_press == press and @next_tick_at == old @next_tick_at
 
   previous = replace(edit @last_press, press) else return false
-  press.made_at - previous.made_at >= patient_gap
-    or press.arrived_at - previous.arrived_at >= patient_gap
+  press.made_at - previous.made_at >= well_spaced_gap
+    or press.arrived_at - previous.arrived_at >= well_spaced_gap
 }

@@ -129,8 +129,8 @@ pub fn Night.song_progress(self) -> Progress? {
 }
 
 // Once the night is won, the keys make no sound, and nothing can wake the litter. A note
-// `is_patient` if it's known to have come well after the player's last, whatever the ticks say.
-pub fn Night.play(edit self, note: Note, is_patient: Bool = false) -> Sound? {
+// `is_well_spaced` if it's known to have come well after the player's last, whatever the ticks say.
+pub fn Night.play(edit self, note: Note, is_well_spaced: Bool = false) -> Sound? {
   claim (result is none) == old @is_won()
   claim if old @is_won() { identical(self, old self) }
   claim if result is some(sound) { sound.is_played and sound.turn.note == note }
@@ -149,7 +149,7 @@ pub fn Night.play(edit self, note: Note, is_patient: Bool = false) -> Sound? {
     @rest == 0 and if sound.turn.is_rushed { old @rest < shortest_gap and old @notes_played > 0 }
   }
 
-  claim if is_patient and result is some(sound) { not sound.turn.is_rushed }
+  claim if is_well_spaced and result is some(sound) { not sound.turn.is_rushed }
 
   // No note wins the night, so the page need only look for a win after a tick.
   claim @is_won() == old @is_won()
@@ -157,7 +157,7 @@ pub fn Night.play(edit self, note: Note, is_patient: Bool = false) -> Sound? {
   if @is_won() { return none }
 
   // Cutting in on the litter's singing isn't rushing.
-  is_rushed = not is_patient and @notes_played > 0 and @solo == 0 and @rest < shortest_gap
+  is_rushed = not is_well_spaced and @notes_played > 0 and @solo == 0 and @rest < shortest_gap
   is_slow = @notes_played > 0 and @solo < long_solo and @ticks - @played_at >= slow_gap
   @slow_notes = if is_slow { @slow_notes + 1 } else { 0 }
   @played_at = @ticks

@@ -15,8 +15,9 @@ pub port Speaker {
   set_muted(is_muted: Bool)
   chime(note: Note)
 
-  // A hum that begins after it was due still ends on time, and one that's very late is left out.
-  hum(who: Who, note: Note, due: PageTime)
+  // A hum that can't begin until after `starts_at` still ends on time, and one that's very late is
+  // left out.
+  hum(who: Who, note: Note, starts_at: PageTime)
 
   // If the whole device has stalled, there may be some left of a hum that should be over.
   end_overdue_hums()
@@ -28,12 +29,12 @@ pub port Speaker {
 }
 
 // The music box plays the player's notes, and each voice hums once.
-pub fn sound_out(sound: Sound, due: PageTime) {
+pub fn sound_out(sound: Sound, starts_at: PageTime) {
   claim Speaker.chime.calls.map(call => call.args.note)
     == if sound.is_played { [sound.turn.note] } else { [] }
   claim Speaker.hum.calls.map(call => call.args.who) == sound.voices
   claim before Speaker.hum(who, note, _) { sound.voices.has(who) and note == sound.turn.note }
 
   if sound.is_played { Speaker.chime(sound.turn.note) }
-  for who in sound.voices { Speaker.hum(who, sound.turn.note, due) }
+  for who in sound.voices { Speaker.hum(who, sound.turn.note, starts_at) }
 }

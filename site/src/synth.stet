@@ -80,9 +80,9 @@ pub Synth is Speaker {
     }
   }
 
-  fn hum(self, who: Who, note: Note, due: PageTime) {
+  fn hum(self, who: Who, note: Note, starts_at: PageTime) {
     open = audible_room() else return
-    if sing(who, note, open.input, due) is some(hum) { end_on_time(hum) }
+    if sing(who, note, open.input, starts_at) is some(hum) { end_on_time(hum) }
   }
 
   fn end_overdue_hums(self) { end_hums(now()) }
@@ -224,12 +224,12 @@ fn strike(open: Room, hertz: F64, volume: F64, seconds: F64, delay: F64 = 0.0) {
   tone.stop(start + seconds)
 }
 
-fn sing(who: Who, note: Note, way_in: GainNode, due: PageTime) -> Humming? {
+fn sing(who: Who, note: Note, way_in: GainNode, starts_at: PageTime) -> Humming? {
   (context, singer) = (way_in.context, voice(who))
 
   // The audio clock is read first, so that a stall between the two can only shorten the hum.
   audio_now = context.current_time
-  late_ms = now() - due
+  late_ms = now() - starts_at
   if late_ms > most_late_ms { return none }
   start = audio_now + singer.lateness
   end = audio_now + F64(hum_ms - late_ms) / 1000.0
@@ -243,7 +243,7 @@ fn sing(who: Who, note: Note, way_in: GainNode, due: PageTime) -> Humming? {
   tone.connect(envelope)
   envelope.connect(place)
   place.connect(way_in)
-  Humming { node: place, end, ends_at: due + hum_ms }
+  Humming { node: place, end, ends_at: starts_at + hum_ms }
 }
 
 // A small singer slides up to the note, and begins to quiver once it's there.

@@ -103,7 +103,7 @@ for (const [seed, night, isHandsOff] of [[1, 1], [2, 2], [3, 4], [4, 5], [5, 5],
     assertNoSleeperHeard(slow)
     if (isHandsOff) assertUnhurried(slow)
 
-    // Each hum is heard unless the page was stalled for the three moments after it was due.
+    // Each hum is heard unless the page was stalled for the three moments after its time.
     const canRun = start => [0, 1, 2, 3].some(late => slow.shown.has(Math.floor(start) + late))
     const ends = hums => hums.map(({ nest, end }) => `${litter[nest]} until ${end}`)
     assert.deepEqual(ends(slow.hums), ends(fast.hums.filter(hum => canRun(hum.start))))
