@@ -4,6 +4,6 @@ stet 56 sha384:658c0ceddce032c2ec93ad0d6c2df790ca35b82e3f3ce2910de0543e517042ed5
 limits site
   may connect to self
   // All sound goes through the Speaker port, which the claims in app.stet are about.
-  only site/src/synth may use Media
+  only site/src/synth, site/src/audio/ may use Media, site/src/audio/
 
 ui site/

@@ -1,6 +1,7 @@
 import icons { Icon }
 import widgets/dialog
 import widgets/tooltips
+import ./audio/instruments
 import ./bedside { Bedside }
 import ./clock
 import ./dialogs
@@ -34,7 +35,7 @@ claim before Speaker.hum(who, note, _) {
 
 claim never uses Speaker.hum except [speaker.sound_out]
 claim never uses Speaker.hum_along except [music_box.play_note]
-claim never uses synth.throat except [Speaker.hum, Speaker.hum_along]
+claim never uses instruments.throat except [Speaker.hum, Speaker.hum_along]
 claim never uses Speaker.chime except [speaker.sound_out, music_box.chime]
 claim never uses speaker.sound_out except [game.perform]
 claim never uses game.perform except [game.play, game.tick]
