@@ -1,7 +1,8 @@
 // The words and buttons between the nests and the keys.
-import ./advice { advice, at_dusk }
+import ./advice { advice }
 import ./crickets { Crickets }
 import ./diary
+import ./dusk { at_dusk }
 import ./game
 import ./metronome { Press }
 import ./night { breath }

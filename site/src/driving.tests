@@ -136,3 +136,8 @@ pub fn listen_until_won(tab: BrowserTab) {
   tab.click("Just listen")
   expect becomes_true(2m, () => tab.is_disabled("do"))
 }
+
+// What dusk and the advice say to have a song taught.
+pub fn asking_for(name: Str, rounds: Int) -> Text {
+  "Teach them {name}: slowly play each key marked ♪. Played {rounds} of 3 times."
+}

@@ -1,5 +1,5 @@
 // A simulated player, who plays whole nights on the rules alone. For the page, see driving.tests.
-import ./advice { has_star }
+import ./marks { has_star }
 import ./memory { Memory }
 import ./night { Night }
 import ./tune { Note, Step }

@@ -1,6 +1,6 @@
 // The five keys, for a pointer or a keyboard.
-import ./advice { has_star, marks_in_words, who_would_be }
 import ./game
+import ./marks { has_star, marks_in_words, who_would_be }
 import ./metronome { Press }
 import ./tune { Note }
 import ./words

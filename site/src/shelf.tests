@@ -5,8 +5,8 @@ import ./driving {
   SilentSpeaker, listen_until_won, open_night, open_with_saved, play_until_won, progress_in,
   type_tune,
 }
+import ./dusk
 import ./speaker { Speaker }
-import ./words
 
 with test_tabs, Speaker = SilentSpeaker {}
 
@@ -62,7 +62,7 @@ test "a tab that missed a new litter doesn't give it the old one's memories" {
 }
 
 const said = css(".bedside p")
-const unreadable_dusk = "The diary couldn't be read, so this is a new litter. {words.dusk(1)}"
+const unreadable_dusk = "The diary couldn't be read, so this is a new litter. {dusk.usual(1)}"
 
 test "dusk says that the diary couldn't be read until a night is won, and its text is kept" {
   tab = open_with_saved("diary", "\{")
@@ -72,15 +72,15 @@ test "dusk says that the diary couldn't be read until a night is won, and its te
   expect tab.texts(said) == [unreadable_dusk] and tab.stored(:local, "diary") == "\{"
   play_until_won(tab)
   tab.click("On to night 2")
-  expect tab.texts(said) == [words.dusk(2)] and tab.stored(:local, "diary.unread") == "\{"
+  expect tab.texts(said) == [dusk.usual(2)] and tab.stored(:local, "diary.unread") == "\{"
   tab.click("Diary")
   tab.click("Start again with a new litter")
   tab.click("Start again")
-  expect tab.texts(said) == [words.dusk(1)]
+  expect tab.texts(said) == [dusk.usual(1)]
 }
 
 test "a first visit says nothing of the diary" {
-  expect open_tab("/").texts(said) == [words.dusk(1)]
+  expect open_tab("/").texts(said) == [dusk.usual(1)]
 }
 
 test "dusk says so whenever a damaged diary has given a new litter, and at no other time" {
@@ -97,11 +97,11 @@ test "dusk says so whenever a damaged diary has given a new litter, and at no ot
   tab = open_with_saved("diary", damaged)
   expect tab.texts(said) == [unreadable_dusk]
   tab.store(:local, "diary", good)
-  expect tab.texts(said) == [words.dusk(3)]
+  expect tab.texts(said) == [dusk.usual(3)]
 
   // A tab that's open keeps the litter that it has, so that one isn't called new.
   tab.store(:local, "diary", damaged)
-  expect tab.texts(said) == [words.dusk(3)]
+  expect tab.texts(said) == [dusk.usual(3)]
   tab.reload()
   expect tab.texts(said) == [unreadable_dusk]
 }
@@ -112,11 +112,11 @@ test "later dusks don't say so, even if nothing can be saved over the damaged di
   expect tab.texts(said) == [unreadable_dusk]
   play_until_won(tab)
   tab.click("On to night 2")
-  expect tab.texts(said) == [words.dusk(2)]
+  expect tab.texts(said) == [dusk.usual(2)]
   tab.click("Diary")
   tab.click("Start again with a new litter")
   tab.click("Start again")
-  expect tab.texts(said) == [words.dusk(1)]
+  expect tab.texts(said) == [dusk.usual(1)]
   tab.reload()
   expect tab.texts(said) == [unreadable_dusk]
 }

@@ -4,9 +4,9 @@ import test_tabs { BrowserTab, css, open_tab, role, wait }
 import ./book { Book }
 import ./diaries { diary_before }
 import ./driving { SilentSpeaker, chimes, open_night, open_with_saved, type_tune, write_song }
+import ./dusk
 import ./speaker { Speaker }
 import ./tune { Note }
-import ./words
 
 with test_tabs, Speaker = SilentSpeaker {}
 
@@ -60,7 +60,7 @@ test "a note chimes every 0.9 seconds, until another song starts or the book clo
 }
 
 fn is_at_first_dusk(tab: BrowserTab) -> Bool {
-  tab.texts(css(".bedside p")) == [words.dusk(1)] and tab.count(css(".bead")) == 0
+  tab.texts(css(".bedside p")) == [dusk.usual(1)] and tab.count(css(".bead")) == 0
 }
 
 test "a song is written on keys that chime, and is there after a reload and in a second tab" {

@@ -1,4 +1,5 @@
-// What the page says about the youngsters and their nights.
+// What the page calls the youngsters, the nights that are won and the songs. What it tells the
+// player to do is in dusk.stet and advice.stet.
 import ./book { Refusal, longest_name, most_songs }
 import ./cast { Who }
 import ./diary { Entry }
@@ -63,30 +64,6 @@ pub table murmur(reaction: Reaction) -> Str {
   :delighted => "ooh!"
   :startled  => "eep!"
   :hurried   => "too fast!"
-}
-
-pub const suggested_tune = "mi, sol, mi, re, do"
-
-pub table dusk(night_number: Int) -> Text {
-  1    => "It's bedtime. Make up a short tune, and play it slowly, round and round, until all six are asleep. Try {suggested_tune}."
-  2    => "They remember last night's tune. Play it again, and listen for Clover and Wren once they're drowsy."
-  3    => "Moss and Pip have been practicing too. When someone starts to hum, try lifting your hands."
-  4    => "Even Thimble and Bramble will join in tonight, and they can carry the tune a long way."
-  5    => full_moon("they know the tune well")
-  else => "The lullaby is theirs now. Listen, play along, or teach them a new one."
-}
-
-pub fn full_moon(how_far_along: Str) -> Text {
-  "The moon is full, and {how_far_along}. Perhaps they won't need you at all."
-}
-
-// What's left of those when there's a song to teach, in place of another tune or lifted hands.
-pub table dusk_before_lesson(night_number: Int) -> Str {
-  2    => "Listen for Clover and Wren once they're drowsy."
-  3    => "Moss and Pip have been practicing too."
-  4    => "Even Thimble and Bramble will join in tonight."
-  5    => "The moon is full."
-  else => "It's bedtime."
 }
 
 pub fn summary(entry: Entry, night_number: Int) -> Text {
