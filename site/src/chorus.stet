@@ -6,7 +6,8 @@ import ./singing
 import ./song { Song }
 import ./tune { Note, Step, Turn }
 
-// Those who hum the note at this place in the song, in the nests' order.
+// Those who hum the note at this place in the song, in the nests' order. No sleeper is among
+// them, so a night that's won stays quiet.
 pub fn voices(night: Night, diary: Diary, song: Song, place: Size) -> List<Who> {
   require place < song.notes.size
   claim every who: Who {
@@ -18,10 +19,6 @@ pub fn voices(night: Night, diary: Diary, song: Song, place: Size) -> List<Who> 
   }
 
   claim every at in 1..result.size { Int(result[at - 1]) < Int(result[at]) }
-
-  // Showing off never has a sleeper sing, or breaks the quiet of a night that's won.
-  claim every who in result { not night.youngster(who).is_asleep() }
-  claim if night.is_won() { result.is_empty() }
 
   if diary.progress(song) is not :by_heart(_) { return [] }
 

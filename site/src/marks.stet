@@ -37,7 +37,7 @@ pub fn marks_in_words(note: Note, night: Night) -> Text? {
   if sentences.is_empty() { none } else { sentences.join(" ") }
 }
 
-// The marks on a key say what its note would do, unless it's rushed.
+// Rule 7 of README.md: the marks on a key say what its note would do, unless it's rushed.
 pub proof fn marks_foretell(night: Night, note: Note, who: Who) {
   (after, made) = (after_playing(night, note).0, after_playing(night, note).1)
   claim if made is some(sound) and not sound.turn.is_rushed {

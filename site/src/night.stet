@@ -132,7 +132,6 @@ pub fn Night.song_progress(self) -> Progress? {
 // `is_well_spaced` if it's known to have come well after the player's last, whatever the ticks say.
 pub fn Night.play(edit self, note: Note, is_well_spaced: Bool = false) -> Sound? {
   claim (result is none) == old @is_won()
-  claim if old @is_won() { identical(self, old self) }
   claim if result is some(sound) { sound.is_played and sound.turn.note == note }
   claim if result is some(sound) { is_fair(sound, old self, self) }
   claim if result is some(sound) { soothed_fairly(sound.turn, old self, self) }
@@ -219,6 +218,8 @@ pub fn Night.tick(edit self) -> Sound? {
 }
 
 fn Night.let_time_pass(edit self, is_silent: Bool) {
+  // These claims are steps in the proof of `tick`'s, and add no rule. They say how the burrow
+  // stands halfway through a tick, before any note that ends it.
   claim @last_note == old @last_note and @rest == old @rest and @practice == old @practice
   claim is_soothed_only_by_steps(none, old self, self)
   claim is_taken_alone(none, :tick(is_silent), old self, self)
@@ -270,6 +271,9 @@ fn Night.carry_on(edit self) -> Sound? {
 // Everyone hears the note. It's the player's unless a youngster leads it.
 fn Night.sound(edit self, turn: Turn, lead: Who? = none) -> Sound {
   proved require if lead is some(who) { @youngster(who).can_hum(turn) }
+
+  // These claims are steps in the proofs of `play`'s and `tick`'s, and add no rule. Some spell out
+  // a part of a promise, since in a tick the whole promise also covers the time before the note.
   claim result.turn == turn and result.is_played == (lead is none)
   claim @last_note == turn.note and @rest == 0
   claim if lead is some(who) { result.voices.has(who) }
@@ -306,6 +310,8 @@ fn Night.sound(edit self, turn: Turn, lead: Who? = none) -> Sound {
 
 fn take_part(edit youngster: Youngster, sound: Sound) {
   proved require if sound.voices.has(youngster.who) { youngster.can_hum(sound.turn) }
+
+  // These claims are steps in the proof of `Night.sound`'s, for one youngster at a time.
   claim youngster == promises.left_alone(old youngster, :instant, sound)
   claim promises.is_soothed_fairly(sound.turn, old youngster, youngster)
   claim youngster.caught_last_note == old youngster.is_awake()

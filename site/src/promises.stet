@@ -1,5 +1,15 @@
 // What a night promises about each note and each tick, in the words that its claims use. Each of
 // these compares the burrow before and after, and `sound` is the note that came between, if any.
+//
+// The rules go by their numbers in README.md. `Night.play` and `Night.tick` claim all of these.
+//
+//   Rule 1, only steps heard awake are hummed:  is_fair, followed_fairly, learned_fairly
+//   Rule 2, each is soothed in its own way:     soothed_fairly, is_soothed_only_by_steps,
+//                                               is_taken_alone
+//   Rule 3, sleepers are silent:                is_fair, hummed_fairly, slept_fairly
+//   Rule 9, the due note and the rounds:        practiced_fairly
+//
+// Rule 4, about the win, is claimed in night.stet and diary.stet themselves.
 import ./cast { Who, full_drowsiness, ticks_a_second }
 import ./night { Night, Sound }
 import ./practice { Practice, Progress }
@@ -29,6 +39,7 @@ pub spec fn was_awake_for(sound: Sound, before: Youngster, after: Youngster) -> 
 }
 
 // `caught_last_note` means that a youngster was awake for the latest note, and has been ever since.
+// The other promises rely on that to say who was awake for the whole of a step.
 pub spec fn followed_fairly(sound: Sound?, before: Night, after: Night) -> Bool {
   every who: Who {
     (was, now) = (before.youngster(who), after.youngster(who))

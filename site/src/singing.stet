@@ -21,7 +21,8 @@ fn best_way_on(youngster: Youngster, from: Note) -> Int {
   Note.all.map(to => youngster.memory.strength(Step { from, to })).max() else 0
 }
 
-// `due` is none unless tonight's song is taught.
+// Picks the note that the litter hums next, and who leads it, as in rule 10 of README.md. `due` is
+// none unless tonight's song is taught and they haven't tired of it.
 pub fn choose_lead(
   litter: [Youngster],
   from: Note?,
@@ -85,12 +86,13 @@ fn priority(turn: Turn, litter: [Youngster], due: Note?) -> Int {
   (if is_surprise { 2 } else { 0 }) + (if turn.note == due { 1 } else { 0 })
 }
 
-// A surprise for a fidgeting youngster comes first, then the tune as the drowsiest singer knows it,
-// and failing those, any step that's half remembered.
+// Settles a tie between turns of the same `priority`, which are either all surprises or none. The
+// best surprise is the one that the fidgeter knows least. Of other steps, it's the tune as the
+// drowsiest singer knows it, and failing that, any step that's half remembered.
 fn appeal(singer: Youngster, turn: Turn, litter: [Youngster]) -> (Int, Int, Int) {
   step = turn.step() else return (0, singer.drowsiness, best_way_on(singer, turn.note))
   if litter.first_where(other => other.reaction_to(turn) == :delighted) is some(fidgeter) {
-    return (2, -fidgeter.memory.strength(step), singer.drowsiness)
+    return (0, -fidgeter.memory.strength(step), singer.drowsiness)
   }
 
   // Where the tune forks, the weaker branch is the one that wasn't taken last time. Choosing it
