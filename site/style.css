@@ -1,4 +1,5 @@
 @import "stet/look";
+@import "./screens.css";
 
 @palette { color: #f0b45c; gray: warm }
 

@@ -2,7 +2,6 @@
   --bead: clamp(1.35rem, 3.8dvh, 2rem);
   --gap: calc(var(--bead) * 0.52);
   position: relative;
-  display: var(--garland-display, block);
   flex: none;
   margin-inline: auto;
   width: min(100%, 56rem);
@@ -42,6 +41,3 @@
 }
 
 @keyframes pop { from { scale: 0.2; opacity: 0 } }
-
-@media (max-width: 700px) { .garland { --bead: 1.35rem; --gap: 0.45rem } }
-@media (max-height: 560px) { .garland { display: none } }

@@ -50,23 +50,3 @@ kbd { padding: 0 0.45em; border: 0; background: #0002; box-shadow: none; color: 
 }
 
 @keyframes ring { from { opacity: 1 } }
-
-@media (max-width: 700px), (max-height: 700px) {
-  .key { --mark: min(1.05rem, 5vw); --marks-top: 0.4rem }
-  .dot, .spark { font-size: 0.65rem }
-  .hints { max-width: 3.5rem }
-  .syllable { font-size: 1.2rem }
-}
-
-@media (max-width: 700px) { .key { min-height: calc(clamp(5.5rem, 13dvh, 7rem) - var(--pitch) * 0.2rem); border-radius: 1.1rem } }
-
-@media (max-height: 560px) {
-  .key { --marks-top: 0.2rem; min-height: 4rem; border-radius: 1rem; padding-bottom: 0.25rem; flex-direction: row; align-items: flex-end; justify-content: center }
-  .hints { max-width: 5rem }
-}
-
-@media (max-width: 700px), (max-height: 560px) {
-  .due { right: -0.25rem; bottom: -0.5rem; width: 1.1rem; font-size: 0.8rem; line-height: 1.1rem }
-}
-
-@media (hover: none), (max-width: 500px) { kbd { display: none } }

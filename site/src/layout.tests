@@ -156,7 +156,7 @@ test "on any screen, a crowded night is all in view, and nothing covers anything
 
   tab = open_crowded(crowding, has_touch)
 
-  // The sizes are on both sides of each place where the styles change.
+  // The sizes are on both sides of the main cutoffs in screens.css.
   var sizes: List<(Int, Int)> = [
     (568, 320), (667, 375), (701, 320), (701, 401), (800, 370), (1280, 720),
   ]

@@ -55,29 +55,3 @@ h2 small { display: block; font-size: 0.95rem; font-style: italic; font-weight: 
   25%, 60% { opacity: 0.9 }
   100% { opacity: 0; transform: translate(22px, var(--drift, -48px)) scale(1.3) }
 }
-
-@media (max-width: 700px), (max-height: 560px) {
-  .litter { grid-auto-rows: minmax(0, 1fr); min-height: 0 }
-  .bed { grid-template-rows: minmax(0, 1fr) auto auto auto; gap: 0.15rem }
-  h2 { font-size: 1rem }
-  h2 small { display: none }
-  .mood { font-size: 0.75rem }
-  .murmur { font-size: 0.85rem }
-  .murmur.is-delighted { font-size: 1rem }
-  .zzz { font-size: 1rem; top: 35% }
-}
-
-@media (max-width: 700px) and (orientation: portrait) {
-  .litter { grid-template-columns: repeat(3, minmax(0, 1fr)); row-gap: 0.7rem; margin-top: 0.2rem }
-  .nest { width: min(88%, max(3.8rem, 22dvh - 5rem - var(--song-room, 0rem) / 2)) }
-}
-
-/* On a short phone, nothing drifts or rises into the row above. */
-@media (max-width: 700px) and (max-height: 660px) { .zzz { --drift: -14px } }
-
-@media (max-width: 700px) and (max-height: 560px), (max-height: 400px) {
-  .litter { row-gap: 0.3rem; margin-top: 0 }
-  .murmur { top: 0.15rem }
-  .bed { gap: 0.1rem }
-  h2 { font-size: 0.875rem }
-}

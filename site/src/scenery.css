@@ -11,12 +11,3 @@
 .root.thick { stroke-width: 8 }
 
 @keyframes twinkle { 50% { opacity: 0.25 } }
-
-@media (max-width: 700px) {
-  .moon { transform: translate(825px, 62px) scale(0.8) }
-  .root { stroke-width: 2; opacity: 0.6 }
-  .root.thick { stroke-width: 3.5 }
-}
-
-/* Here the moon would be behind the words or the buttons. */
-@media (max-width: 379px), (max-width: 700px) and (max-height: 600px) { .moon { display: none } }

@@ -14,5 +14,3 @@ li {
 }
 
 li[aria-current="true"] { flex-shrink: 0; background: var(--note); color: var(--earth); box-shadow: 0 0 0 2px var(--cream); text-decoration: underline }
-
-@media (max-width: 700px), (max-height: 560px) { li { font-size: 0.75rem; line-height: 1.25rem } }
