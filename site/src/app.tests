@@ -1,5 +1,6 @@
 import test_tabs { css, open_tab, wait }
-import ./driving { SilentSpeaker, chimes, meters, open_night, type_tune }
+import ./driving { SilentSpeaker, chimes, follow_one, meters, open_night, type_tune }
+import ./helpers { lullaby }
 
 with test_tabs, Speaker = SilentSpeaker {}
 
@@ -12,6 +13,32 @@ test "the litter waits, wide awake, until the first note" {
   ]
   expect tab.texts(css(".mood")) == List.filled(6, "wide awake")
   expect meters(tab) == ["9", "1", "7", "4", "0", "5"]
+}
+
+test "a first night goes as README.md shows" {
+  set_time_limit(60s)
+  tab = open_tab("/")
+  for letter in ("dfdsa".repeat(3) + "d").chars {
+    tab.press("{letter}")
+    wait(1s)
+  }
+
+  expect tab.texts(css(".bedside p"))
+    == ["Pip is fidgeting. Play a key marked ✦ for a surprise: do, mi or la."]
+  tab.press("a")
+  wait(1s)
+  expect tab.texts(css("#pip .mood")) == ["wide awake"]
+  var at = 1
+  while tab.is_enabled("do") {
+    expect at < 60
+    if follow_one(tab, lullaby[at % 5]) == lullaby[at % 5] { at += 1 }
+
+    // With the 0.9 seconds that following takes, this makes a note a second.
+    wait(100ms)
+  }
+
+  expect tab.texts(css(".goodnight h2, .goodnight p"))
+    == ["All six are asleep.", "It took 0:52, and you played 53 notes."]
 }
 
 test "a step that's repeated soothes the quick learners first" {

@@ -1,5 +1,5 @@
-// Runs in the page, before its own script. A test's `page.texts(…)` calls `probe.texts(…)` here, and
-// likewise for any other method. A test that needs more adds its own, as recorder.js does.
+// Runs in the page, before its own script. A test's `page.texts(…)` calls `probe.texts(…)` here,
+// and likewise for any other method. A test that needs more adds its own, as recorder.js does.
 globalThis.probe = (() => {
   // This stays on the real clock, even once recorder.js has swapped the page's.
   const realTimeout = setTimeout.bind(globalThis)
